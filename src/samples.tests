@@ -1,0 +1,23 @@
+// Simple pieces whose measurements can be worked out by hand.
+import ./geometry { Point, point }
+import ./piece { Piece }
+
+pub fn ring(corners: [(Int, Int)]) -> List<Point> { corners.map(((x, y)) => point(F64(x), F64(y))) }
+
+pub fn rectangle(x: Int, y: Int, width: Int, length: Int) -> List<Point> {
+  ring([(x, y), (x + width, y), (x + width, y + length), (x, y + length)])
+}
+
+pub fn block(width: Int, length: Int) -> Piece { Piece { outer: rectangle(0, 0, width, length) } }
+
+// A 90 mm square, with a 30 mm square hole in its middle.
+pub fn frame() -> Piece {
+  Piece { ..block(90, 90), holes: [rectangle(30, 30, 30, 30)] }
+}
+
+// A U that's 90 mm across, whose strokes are 30 mm wide.
+pub fn horseshoe() -> Piece {
+  Piece {
+    outer: ring([(0, 0), (90, 0), (90, 90), (60, 90), (60, 30), (30, 30), (30, 90), (0, 90)]),
+  }
+}
