@@ -1,8 +1,8 @@
 // What the baker writes down about a cake. Lengths are in centimetres.
 import json { Json }
 
-type Hundredths = Decimal(2)
-type Tenths = Decimal(1)
+pub type Hundredths = Decimal(2)
+pub type Tenths = Decimal(1)
 
 // The geometry's margins for rounding errors suit lengths from a millimetre to ten metres.
 pub type Length = Hundredths where 0.1 <= it <= 1000

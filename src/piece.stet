@@ -35,3 +35,8 @@ pub fn Piece.is_connected(self) -> Bool {
 
   @area() > 0.0 and @holes.all(hole => geometry.encloses(@outer, geometry.centroid(hole)))
 }
+
+// Returns the piece with each corner moved. The move mustn't mirror it.
+pub fn Piece.mapped(self, move: fn(Point) -> Point) -> Piece {
+  Piece { outer: @outer.map(move), holes: @holes.map(hole => hole.map(move)) }
+}
