@@ -1,0 +1,57 @@
+// The cake as the knife meets it: each tier on its own, with its supports pulled out.
+import math { tau }
+import ./geometry { Point, point }
+import ./order { Order, Support, Tier, millimetres }
+import ./outlines
+import ./piece { Piece }
+
+// In nanolitres, so that even the smallest serving loses nothing that matters to rounding. The
+// limit is a ten-metre cube.
+pub type Volume = Int where 0 <= it <= 1_000_000_000_000_000
+
+// One cake that's cut by itself: a tier, or one digit of a tier. Tiers are counted from 0.
+pub data Slab { tier: Int, top: Piece, height: F64 }
+
+// A support that isn't wholly in the cake, or that overlaps another. Both are counted from 0.
+pub data MisplacedSupport { tier: Int, support: Int }
+
+const hole_corners = 16
+
+// Returns the volume of a part of this slab.
+pub fn Slab.volume_of(self, part: Piece) -> Volume {
+  nanolitres = (part.area() * @height * 1000.0).round().to_int() else panic("a cake is finite")
+  Volume.of(nanolitres) else panic("a part is no larger than the largest cake")
+}
+
+// Makes the support's hole in the cake that it stands in. Returns false if there's no room for it.
+fn pull_out(support: Support, edit cakes: [Piece]) -> Bool {
+  center = point(millimetres(support.x), millimetres(support.y))
+
+  // The hole's corners are a little outside the circle, so that the two have the same area.
+  turn = tau / F64(hole_corners)
+  radius = millimetres(support.diameter) / 2.0 * (turn / turn.sin()).sqrt()
+
+  at = cakes.find_where(cake => cake.depth_at(center) > radius) else return false
+  cakes[at].holes.push(List.filled_by(hole_corners, corner => {
+    center + geometry.heading((turn * F64(corner)).to_degrees()).scale(radius)
+  }))
+
+  true
+}
+
+// Returns the order's slabs, from the top tier down and from left to right.
+pub fn of(order: Order) -> List<Slab> {
+  var slabs = List<Slab>()
+  for index, tier in order.tiers {
+    var cakes = outlines.cakes(tier.outline)
+    for at, support in tier.supports {
+      if not pull_out(support, edit cakes) { fail MisplacedSupport { tier: index, support: at } }
+    }
+
+    for top in take cakes {
+      slabs.push(Slab { tier: index, top, height: millimetres(tier.height) })
+    }
+  }
+
+  slabs
+}
