@@ -1,0 +1,184 @@
+// Chooses the cuts that divide one slab into equal, compact servings.
+//
+// Each cut splits a piece into two that hold whole servings. Many cuts do that, so they're ranked
+// by a quick estimate. The best few are each followed to the end in haste, the winner is kept, and
+// its two sides are then searched in the same way.
+import parallel
+import ./geometry { Point, Segment }
+import ./lifting
+import ./piece { Piece }
+import ./portions { Portion }
+
+// The cuts are in the order in which they're made.
+pub data Layout { cuts: List<Segment>, servings: List<Piece> }
+
+// A layout that's being considered. A lower cost is better.
+data Draft { layout: Layout, thin_count: Int, cost: F64 }
+
+// A piece to divide, and the direction of the cut that made it.
+data Task { piece: Piece, count: Int, grain: Point }
+
+// A cut that could come next, with the cost of its slant, and a guess at the whole draft's cost.
+data Move { portion: Portion, surcharge: F64, estimate: F64 }
+
+const degrees_between_directions = 15
+
+// A slanting cut is harder to follow, so it costs this much for each serving that it passes.
+const slant_surcharge = 0.35
+
+// The most ways of sharing a piece's servings between its two sides that are tried.
+const max_left_counts = 8
+
+// How many moves are followed to the end. It's less for a large piece, where each takes long.
+table breadth(count: Int) -> Int {
+  ..=40     => 64
+  41..=150  => 32
+  151..=600 => 8
+  else      => 2
+}
+
+// How many moves a hasty search tries before it settles for a thin serving.
+table patience(count: Int) -> Int {
+  2    => 8
+  3    => 2
+  else => 1
+}
+
+// When even the best draft has a thin serving, this many times more moves are followed.
+const persistence = 4
+
+// Returns the cost of `count` equal servings with this perimeter and area in all. A square costs 1.
+// The cost rises steeply for a long or ragged shape, so that no one serving takes all the blame.
+fn sprawl(perimeter: F64, area: F64, count: Int) -> F64 {
+  relative_to_square = perimeter * perimeter / (16.0 * area * F64(count))
+  F64(count) * relative_to_square.powi(3)
+}
+
+// Guesses the cost of dividing a piece, as if it were a rectangle of the same area and perimeter
+// that's cut into rows. That also suits the curved stroke of a digit.
+fn estimate(piece: Piece, count: Int) -> F64 {
+  (perimeter, area) = (geometry.perimeter(piece.outer), piece.area())
+  if count == 1 { return sprawl(perimeter, area, 1) }
+
+  length =
+    max(area.sqrt(), (perimeter + max(0.0, perimeter * perimeter - 16.0 * area).sqrt()) / 4.0)
+  width = area / length
+  var shortest = F64.infinity()
+  for rows in 1..=count.isqrt() + 1 {
+    // Where the servings don't come out even, some of the rows hold one more.
+    (each, longer) = (F64(count / rows), F64(count % rows))
+    crosswise = (each * (each - 1.0) * F64(rows) + 2.0 * each * longer) / F64(count)
+    shortest = min(shortest, F64(rows - 1) * length + crosswise * width)
+  }
+
+  sprawl(perimeter + 2.0 * shortest, area, count)
+}
+
+fn is_square_to(a: Point, b: Point) -> Bool { min(a.dot(b).abs(), a.cross(b).abs()) < 0.001 }
+
+// Returns the numbers of servings to try on a cut's left: all of them if they're few, or else a
+// sample of the middle half.
+fn left_counts(count: Int) -> List<Int> {
+  if count - 1 <= max_left_counts { return List.filled_by(count - 1, at => at + 1) }
+  step = max(1, count / (2 * max_left_counts))
+  List.filled_by(max_left_counts, at => count / 2 + (at + 1 - max_left_counts / 2) * step)
+}
+
+// Returns the cuts that could come next, the most promising first.
+fn moves(task: Task) -> List<Move> {
+  counts = left_counts(task.count)
+  side = (task.piece.area() / F64(task.count)).sqrt()
+  var found = List<Move>()
+  for degrees in 0..180 by degrees_between_directions {
+    along = geometry.heading(F64(degrees))
+    slant = if degrees % 90 == 0 {
+      0.0
+    } else if is_square_to(along, task.grain) {
+      slant_surcharge / 2.0
+    } else {
+      slant_surcharge
+    }
+
+    for portion in take portions.find(task.piece, along, task.count, counts) {
+      surcharge = slant * portion.parts.cut.length() / side
+      guess = surcharge
+        + estimate(portion.parts.left, portion.left_count)
+        + estimate(portion.parts.right, task.count - portion.left_count)
+      found.push(Move { portion, surcharge, estimate: guess })
+    }
+  }
+
+  found.sort_by(move => move.estimate)
+  found
+}
+
+fn Draft.rank(self) -> (Int, F64) { (@thin_count, @cost) }
+
+fn serve(piece: Piece, thickness: F64) -> Draft {
+  Draft {
+    layout: Layout { cuts: [], servings: [piece] },
+    thin_count: if lifting.can_lift(piece, thickness) { 0 } else { 1 },
+    cost: sprawl(geometry.perimeter(piece.outer), piece.area(), 1),
+  }
+}
+
+// Makes a move, and has `divide` finish each side.
+fn follow(task: Task, move: Move, divide: fn(Task) -> Draft?) -> Draft? {
+  Portion { parts, left_count } = move.portion
+  grain = (parts.cut.to - parts.cut.from).normalize_or_zero()
+  left = try divide(Task { piece: parts.left, count: left_count, grain })
+  right = try divide(Task { piece: parts.right, count: task.count - left_count, grain })
+  Draft {
+    layout: Layout {
+      cuts: [parts.cut] + left.layout.cuts + right.layout.cuts,
+      servings: left.layout.servings + right.layout.servings,
+    },
+    thin_count: left.thin_count + right.thin_count,
+    cost: move.surcharge + left.cost + right.cost,
+  }
+}
+
+fn hasty_draft(task: Task, thickness: F64) -> Draft? {
+  if task.count == 1 { return serve(task.piece, thickness) }
+
+  options = moves(task)
+  var drafts = List<Draft>()
+  for move in options.first_items(patience(task.count)) {
+    draft = follow(task, move, side => hasty_draft(side, thickness)) else continue
+    if draft.thin_count == 0 { return draft }
+    drafts.push(draft)
+  }
+
+  drafts.min_by(draft => draft.rank())
+}
+
+// Follows each move in haste, and returns the one that does best, with its draft.
+fn audition(task: Task, options: [Move], thickness: F64) -> (Move, Draft)? {
+  drafts = parallel.map(options, move => {
+    follow(task, move, side => hasty_draft(side, thickness)).map(draft => (move, draft))
+  })
+
+  drafts.filter_map(entry => entry).min_by(entry => entry.1.rank())
+}
+
+fn careful_draft(task: Task, thickness: F64) -> Draft? {
+  if task.count == 1 { return serve(task.piece, thickness) }
+
+  options = moves(task)
+  var winner = audition(task, options.first_items(breadth(task.count)), thickness)
+  if not (winner is some((_, draft)) and draft.thin_count == 0) {
+    winner = audition(task, options.first_items(persistence * breadth(task.count)), thickness)
+  }
+
+  (move, hasty) = try winner
+  careful = follow(task, move, side => careful_draft(side, thickness)) else return hasty
+  if careful.rank() < hasty.rank() { careful } else { hasty }
+}
+
+// Returns the best layout that the search finds in which every serving can be lifted.
+pub fn find(top: Piece, count: Int, thickness: F64) -> Layout? {
+  require count >= 1
+
+  draft = try careful_draft(Task { piece: top, count, grain: geometry.heading(0.0) }, thickness)
+  if draft.thin_count == 0 { draft.layout } else { none }
+}
