@@ -1,0 +1,44 @@
+// The promises that a guide makes. They're checked on the servings that come out of the cuts, so
+// nothing here depends on how those were found.
+import ./layout { Layout }
+import ./lifting
+import ./order { Order, Tolerance, millimetres }
+import ./slabs { Slab, Volume }
+
+// A slab, and how it's cut.
+pub data Division { slab: Slab, layout: Layout }
+
+// Rounding may make a slab's servings add up to this share more or less than the slab.
+const rounding = 0.000_000_001
+
+pub fn serving_volumes(divisions: [Division]) -> List<Volume> {
+  divisions.flat_map(each => each.layout.servings.map(serving => each.slab.volume_of(serving)))
+}
+
+pub fn are_even(volumes: [Volume], tolerance: Tolerance) -> Bool {
+  // Whichever two guests compare plates, neither has more than the tolerance over the other. A
+  // tolerance's units are tenths of a percent.
+  claim result == every mine in volumes {
+    every yours in volumes { (yours - mine) * 1000 <= mine * tolerance.units }
+  }
+
+  smallest = volumes.min() else return true
+  largest = volumes.max() else return true
+  largest * 1000 <= smallest * (1000 + tolerance.units)
+}
+
+// Whether the servings add up to the slab, and each is one piece that can be lifted.
+pub fn Division.is_sound(self, thickness: F64) -> Bool {
+  whole = @slab.top.area()
+  @layout.servings.sum(serving => serving.area()).is_near(whole, whole * rounding)
+    and @layout.servings.all(serving => {
+      serving.is_connected() and lifting.can_lift(serving, thickness)
+    })
+}
+
+pub fn is_fair(order: Order, divisions: [Division]) -> Bool {
+  volumes = serving_volumes(divisions)
+  volumes.size == order.guests
+    and are_even(volumes, order.tolerance_percent)
+    and divisions.all(division => division.is_sound(millimetres(order.min_thickness)))
+}
