@@ -24,7 +24,7 @@ pub fn are_even(volumes: [Volume], tolerance: Tolerance) -> Bool {
 
   smallest = volumes.min() else return true
   largest = volumes.max() else return true
-  largest * 1000 <= smallest * (1000 + tolerance.units)
+  i128(largest) * 1000 <= i128(smallest) * (1000 + tolerance.units)
 }
 
 // Whether the servings add up to the slab, and each is one piece that can be lifted.

@@ -1,5 +1,6 @@
-// Simple pieces whose measurements can be worked out by hand.
+// Simple pieces and tiers, whose measurements can be worked out by hand.
 import ./geometry { Point, point }
+import ./order { Digits, Length, Numeral, Round, Tier }
 import ./piece { Piece }
 
 pub fn ring(corners: [(Int, Int)]) -> List<Point> { corners.map(((x, y)) => point(F64(x), F64(y))) }
@@ -20,4 +21,12 @@ pub fn horseshoe() -> Piece {
   Piece {
     outer: ring([(0, 0), (90, 0), (90, 90), (60, 90), (60, 30), (30, 30), (30, 90), (0, 90)]),
   }
+}
+
+pub fn round_tier(diameter: Length, height: Length) -> Tier {
+  Tier { outline: :round(Round { diameter }), height }
+}
+
+pub fn numeral_tier(digits: Digits, length: Length) -> Tier {
+  Tier { outline: :numeral(Numeral { digits, length, width: none }), height: 7 }
 }

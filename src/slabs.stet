@@ -5,9 +5,9 @@ import ./order { Order, Support, Tier, millimetres }
 import ./outlines
 import ./piece { Piece }
 
-// In nanolitres, so that even the smallest serving loses nothing that matters to rounding. The
+// In picolitres, so that even the smallest serving loses nothing that matters to rounding. The
 // limit is a ten-metre cube.
-pub type Volume = Int where 0 <= it <= 1_000_000_000_000_000
+pub type Volume = Int where 0 <= it <= 1_000_000_000_000_000_000
 
 // One cake that's cut by itself: a tier, or one digit of a tier. Tiers are counted from 0.
 pub data Slab { tier: Int, top: Piece, height: F64 }
@@ -19,8 +19,8 @@ const hole_corners = 16
 
 // Returns the volume of a part of this slab.
 pub fn Slab.volume_of(self, part: Piece) -> Volume {
-  nanolitres = (part.area() * @height * 1000.0).round().to_int() else panic("a cake is finite")
-  Volume.of(nanolitres) else panic("a part is no larger than the largest cake")
+  picolitres = (part.area() * @height * 1e6).round().to_int() else panic("a cake is finite")
+  Volume.of(picolitres) else panic("a part is no larger than the largest cake")
 }
 
 // Makes the support's hole in the cake that it stands in. Returns false if there's no room for it.

@@ -10,7 +10,7 @@ fn one_tier(outline: Outline, supports: List<Support>) -> List<Slab> {
 test "a support takes its own volume from the cake" {
   whole = one_tier(round, [])[0]
   pierced = one_tier(round, [Support { x: 3, y: -4, diameter: 2 }])[0]
-  expect (whole.volume_of(whole.top) - pierced.volume_of(pierced.top) - 31_415_927).abs() <= 1
+  expect (whole.volume_of(whole.top) - pierced.volume_of(pierced.top) - 31_415_926_536).abs() <= 1
   expect not pierced.top.covers(point(30.0, -40.0)) and pierced.top.covers(point(30.0, 40.0))
 }
 
@@ -34,5 +34,5 @@ test "a support has to be wholly in the cake, and clear of the others" {
 test "the largest cake has a volume" {
   outline: Outline = :numeral(Numeral { digits: "0", length: 1000, width: 1000 })
   slab = of(Order { guests: 1, tiers: [Tier { outline, height: 1000 }] })[0]
-  expect slab.volume_of(slab.top) > 500_000_000_000_000
+  expect slab.volume_of(slab.top) > 500_000_000_000_000_000
 }

@@ -1,0 +1,99 @@
+// Turns an order into a guide, or says why there can't be one.
+import math { pi }
+import ./fairness { Division }
+import ./layout { Layout }
+import ./order { Order, Tenths, millimetres }
+import ./portions
+import ./sharing
+import ./slabs { Slab, Volume }
+
+// Only a guide is ever drawn, and only this module can make one.
+pub type Guide { pub readonly order: Order, pub readonly divisions: List<Division> }
+  claim fairness.is_fair(@order, @divisions)
+
+pub type Refusal =
+  | too_few_guests(slab_count: Int)
+  | uneven(needed_percent: Tenths)  // with the tolerance that would allow the closest sharing
+  | too_small                       // the servings are too thin however they're cut
+  | too_thin(tier: Int)             // no layout was found for this tier's share
+
+// Misplacing the cuts changes the ratio between two servings by less than this.
+const placement_error = 10.0 * portions.precision
+
+// No slab has more servings than this, since each has to hold a circle of the least thickness.
+fn capacity(slab: Slab, thickness: F64) -> Int {
+  (slab.top.area() / (pi * thickness * thickness / 4.0)).to_int() else panic("a cake is finite")
+}
+
+fn is_within_tolerance(ratio: F64, order: Order) -> Bool {
+  ratio * (1.0 + placement_error) <= 1.0 + F64(order.tolerance_percent.units) / 1000.0
+}
+
+fn uneven(ratio: F64) -> Refusal {
+  percent = (ratio * (1.0 + placement_error) - 1.0) * 100.0
+  :uneven(Tenths.from_float(percent, :up) else panic("no slab is empty"))
+}
+
+// Shares out the servings and lays out each slab. If a slab's share comes out too thin, the others
+// take more, for as long as the tolerance allows.
+fn divide(order: Order, cakes: [Slab]) -> List<Division> {
+  thickness = millimetres(order.min_thickness)
+  if order.guests < cakes.size { fail Refusal.too_few_guests(cakes.size) }
+  if order.guests > cakes.sum(slab => capacity(slab, thickness)) { fail Refusal.too_small }
+
+  volumes = cakes.map(slab => slab.volume_of(slab.top))
+  var limits = List.filled(cakes.size, order.guests)
+  var layouts = Map<(Int, Int), Layout>(), first_thin_tier: Int? = none
+  while sharing.share(volumes, limits, order.guests) is some(counts) {
+    ratio = sharing.ratio(volumes, counts)
+    if not is_within_tolerance(ratio, order) {
+      if first_thin_tier is none { fail uneven(ratio) }
+      break
+    }
+
+    var divisions = List<Division>()
+    for at, slab in cakes {
+      found = if counts[at] > capacity(slab, thickness) {
+        none
+      } else {
+        layouts.get((at, counts[at])) else layout.find(slab.top, counts[at], thickness)
+      }
+
+      if found is some(cut_up) {
+        divisions.push(Division { slab, layout: cut_up })
+        layouts[(at, counts[at])] = cut_up
+      } else {
+        first_thin_tier = first_thin_tier else slab.tier
+        limits[at] = counts[at] - 1
+        break
+      }
+    }
+
+    if divisions.size == cakes.size { return divisions }
+  }
+
+  fail Refusal.too_thin(first_thin_tier else panic("only a thin slab lowers a limit"))
+}
+
+pub fn Guide.new(order: Order) -> Guide {
+  claim if succeeds { identical(result.order, order) }
+
+  divisions = divide(order, slabs.of(order))
+  if not fairness.is_fair(order, divisions) { panic("the layout that was found isn't fair") }
+  Guide { order, divisions }
+}
+
+// Returns the volumes of the smallest serving and of the largest.
+pub fn Guide.volume_range(self) -> (Volume, Volume) {
+  volumes = fairness.serving_volumes(@divisions)
+  (volumes.min() else panic("there's a guest"), volumes.max() else panic("there's a guest"))
+}
+
+// Returns one tier's slabs, from left to right.
+pub fn Guide.tier(self, tier: Int) -> List<Division> {
+  @divisions.filter(division => division.slab.tier == tier)
+}
+
+pub fn Guide.servings_in(self, tier: Int) -> Int {
+  @divisions.sum(each => if each.slab.tier == tier { each.layout.servings.size } else { 0 })
+}
