@@ -17,6 +17,8 @@ pub data MisplacedSupport { tier: Int, support: Int }
 
 const hole_corners = 16
 
+pub fn millilitres(volume: Volume) -> F64 { F64(volume) / 1e9 }
+
 // Returns the volume of a part of this slab.
 pub fn Slab.volume_of(self, part: Piece) -> Volume {
   picolitres = (part.area() * @height * 1e6).round().to_int() else panic("a cake is finite")

@@ -1,0 +1,46 @@
+// What the baker is told. Tiers and supports are numbered from 1, in the order's own order.
+import ./guide { Guide, Refusal }
+import ./order { Order, Tolerance }
+import ./slabs { MisplacedSupport }
+
+pub fn summary(guide: Guide) -> Text {
+  (smallest, largest) = guide.volume_range()
+  spread = F64(largest - smallest) / F64(smallest) * 100.0
+  tolerance = guide.order.tolerance_percent.text().without_trailing_zeros()
+  var text = "{guide.order.guests.with_noun("serving", "servings")}, "
+    + "within {spread.to_fixed(1)}% of each other (tolerance {tolerance}%)\n"
+  for tier in 0..guide.order.tiers.size {
+    count = guide.servings_in(tier)
+    total = guide.tier(tier).sum(each => slabs.millilitres(each.slab.volume_of(each.slab.top)))
+    each = (total / F64(count)).to_fixed(0)
+    text.add("  tier {tier + 1}: {count.with_noun("serving", "servings")} of about {each} ml\n")
+  }
+
+  text
+}
+
+pub fn refusal(reason: Refusal, order: Order) -> Text {
+  thickness = order.min_thickness.text().without_trailing_zeros()
+  advice = "Try fewer guests, a wider and lower cake, or a smaller min_thickness."
+  match reason {
+    :too_few_guests(slab_count) =>
+      "each tier or digit needs a guest of its own, so this cake is for at least {slab_count}."
+    :uneven(needed) => {
+      remedy = if Tolerance.of(needed) is none {
+        ""
+      } else {
+        ", or a tolerance_percent of {needed.text().without_trailing_zeros()}"
+      }
+
+      "the tiers or digits can't share {order.guests} servings evenly enough. "
+        + "Try other sizes or another number of guests{remedy}."
+    }
+    :too_small => "the cake has no room for {order.guests} servings {thickness} cm thick. {advice}"
+    :too_thin(tier) => "each one tried for tier {tier + 1} has a piece too thin to lift (under {thickness} cm). {advice}"
+  }
+}
+
+pub fn misplaced(problem: MisplacedSupport) -> Text {
+  "support {problem.support + 1} of tier {problem.tier + 1} has to be wholly inside the cake, "
+    + "and clear of the other supports"
+}
