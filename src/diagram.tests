@@ -1,0 +1,21 @@
+import ./order { Order, Support, Tier }
+import ./samples { numeral_tier, round_tier }
+
+const half_size = View { center: point(100.0, 100.0), scale: 0.5, badge_radius: 2.0 }
+
+test "a tier's cuts are numbered straight through its digits" {
+  guide = Guide(Order { guests: 8, tiers: [numeral_tier("11", 20)] })
+  drawing = draw(guide, 0, half_size).into_text()
+  expect drawing.count(`class="outline"`) == 2 and drawing.count(`class="cut"`) == 6
+  labels =
+    drawing.lines().filter_map(line => line.strip_suffix("</text>").map(s => s.last_bytes(2)))
+  expect labels.join("") == ">1>2>3>4>5>6"
+}
+
+test "up on the cake is up on the page" {
+  tier = Tier { ..round_tier(20, 5), supports: [Support { x: 4, y: 6, diameter: 2 }] }
+  drawing = draw(Guide(Order { guests: 1, tiers: [tier] }), 0, half_size)
+  expect drawing.text().contains(`class="support" d="M116.5,73.5 123.5,66.5M116.5,66.5 123.5,73.5"`)
+}
+
+expect number(100.0) == "100" and number(2.5004) == "2.5"
