@@ -1,6 +1,6 @@
-// cakecut ORDER
+// cakecut ORDER FOLDER [--language pt|en]
 //
-// Reads a baker's order, and works out how to cut the cake.
+// Reads a baker's order, works out how to cut the cake, and saves the guide in a folder.
 import cli
 import io
 import system
@@ -8,13 +8,19 @@ import ./guide { Guide, Refusal }
 import ./order { Order }
 import ./report
 import ./slabs { MisplacedSupport }
+import ./template
+import ./wording { Language }
 
-// Divides a cake into equal servings.
+// Divides a cake into equal servings, and saves a guide to cutting them.
 data Options {
-  order: cli.File,  // the order, as JSON
+  order: cli.File,           // the order, as JSON
+  folder: cli.File,          // where the guide is saved
+  language: Language = :pt,  // the guide's language
 }
 
-Options is cli.Cli { order as "ORDER" }
+Options is cli.Cli {
+  order as "ORDER", folder as "FOLDER", language as "--language"
+}
 
 // The ways that a run can fail. Each one holds the message for the baker.
 type Failure = no_layout(Text) | bad_order(Text) | write_failed(Text)
@@ -34,8 +40,17 @@ fn plan(wanted: Order) -> Guide {
   }
 }
 
+fn save(guide: Guide, language: Language, folder: Path) {
+  io.make_folders(folder)
+  io.save("{folder}/template.svg", template.draw(guide, language))
+}
+
 fn run(options: Options) {
   guide = plan(read_order(options.order.path()))
+  save(guide, options.language, options.folder.path()) catch e {
+    fail Failure.write_failed("the guide wasn't saved: {e}")
+  }
+
   io.write_stdout(report.summary(guide)) catch e { fail Failure.write_failed("{e}") }
 }
 

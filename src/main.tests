@@ -1,5 +1,5 @@
 // These tests run the real main on a simulated machine.
-import server/scenarios { CommandResult, run_command, write_file }
+import server/scenarios { CommandResult, read_file, run_command, write_file }
 
 fn with_tool(scene: fn()) { scenarios.run(main, autostart: false, files: [], scene) }
 
@@ -14,7 +14,7 @@ fn write_order(name: Str, guests: Int, tiers: [Text]) {
 
 fn run_order(guests: Int, tiers: [Text]) -> CommandResult {
   write_order("order.json", guests, tiers)
-  run_command("order.json")
+  run_command("order.json out")
 }
 
 fn refused(reason: Str) -> CommandResult {
@@ -56,7 +56,7 @@ test "the baker is told why no layout passes" with scenarios {
 
 test "an order that's missing or mistaken exits with 2" with scenarios {
   with_tool(() => {
-    expect run_command("x")
+    expect run_command("x out")
       == CommandResult { exit_code: 2, stderr: "cakecut: \"x\": no such file or folder\n" }
     expect run_order(0, [round(20)]) == CommandResult {
       exit_code: 2,
@@ -68,5 +68,32 @@ test "an order that's missing or mistaken exits with 2" with scenarios {
       stderr: "cakecut: support 1 of tier 1 has to be wholly inside the cake, "
         + "and clear of the other supports\n",
     }
+  })
+}
+
+fn saved(name: Str) -> Text { read_file("out/{name}") else panic("{name} wasn't saved") }
+
+test "the guide is saved in Portuguese, unless English is asked for" with scenarios {
+  with_tool(() => {
+    expect run_order(8, [round(20)]).exit_code == 0
+    expect saved("template.svg").contains("8 fatias")
+    expect run_command("order.json out --language en").exit_code == 0
+    expect saved("template.svg").contains("8 servings")
+  })
+}
+
+test "a refused order saves nothing" with scenarios {
+  with_tool(() => {
+    expect run_order(22, [round(10)]).exit_code == 1
+    expect read_file("out/template.svg") == none
+  })
+}
+
+test "a guide that can't be saved exits with 3" with scenarios {
+  with_tool(() => {
+    write_file("out", "a file is in the way")
+    outcome = run_order(8, [round(20)])
+    expect outcome.exit_code == 3 and outcome.stdout == ""
+    expect outcome.stderr.starts_with("cakecut: the guide wasn't saved: ")
   })
 }

@@ -3,7 +3,8 @@
 set -eu
 examples=$(dirname "$0")/../examples
 
-"$PROGRAM" "$examples/heart.json" | grep -q '^24 servings'
-"$PROGRAM" "$examples/fifteen.json" | grep -q '^50 servings'
-"$PROGRAM" "$examples/wedding.json" | grep -q '^90 servings'
+"$PROGRAM" "$examples/heart.json" heart | grep -q '^24 servings'
+"$PROGRAM" "$examples/fifteen.json" fifteen | grep -q '^50 servings'
+"$PROGRAM" "$examples/wedding.json" wedding | grep -q '^90 servings'
+grep -q "90 fatias" wedding/template.svg
 "$PROGRAM" --help | grep -q usage
