@@ -4,6 +4,7 @@
 import cli
 import io
 import system
+import ./card
 import ./guide { Guide, Refusal }
 import ./order { Order }
 import ./report
@@ -14,7 +15,7 @@ import ./wording { Language }
 // Divides a cake into equal servings, and saves a guide to cutting them.
 data Options {
   order: cli.File,           // the order, as JSON
-  folder: cli.File,          // where the guide is saved
+  folder: cli.File,          // where template.svg and card.svg are saved
   language: Language = :pt,  // the guide's language
 }
 
@@ -40,9 +41,16 @@ fn plan(wanted: Order) -> Guide {
   }
 }
 
+// The old card goes first and the new one comes last, so that however a run ends, a card is never
+// beside another order's template.
 fn save(guide: Guide, language: Language, folder: Path) {
+  template_svg = template.draw(guide, language)
+  card_svg = card.draw(guide, language)
   io.make_folders(folder)
-  io.save("{folder}/template.svg", template.draw(guide, language))
+  _lock = io.lock("{folder}/")
+  io.remove("{folder}/card.svg")
+  io.save("{folder}/template.svg", template_svg)
+  io.save("{folder}/card.svg", card_svg)
 }
 
 fn run(options: Options) {

@@ -1,5 +1,5 @@
 // These tests run the real main on a simulated machine.
-import server/scenarios { CommandResult, read_file, run_command, write_file }
+import server/scenarios { CommandResult, check_concurrent, read_file, run_command, write_file }
 
 fn with_tool(scene: fn()) { scenarios.run(main, autostart: false, files: [], scene) }
 
@@ -76,16 +76,16 @@ fn saved(name: Str) -> Text { read_file("out/{name}") else panic("{name} wasn't 
 test "the guide is saved in Portuguese, unless English is asked for" with scenarios {
   with_tool(() => {
     expect run_order(8, [round(20)]).exit_code == 0
-    expect saved("template.svg").contains("8 fatias")
+    expect saved("template.svg").contains("8 fatias") and saved("card.svg").contains("8 fatias")
     expect run_command("order.json out --language en").exit_code == 0
-    expect saved("template.svg").contains("8 servings")
+    expect saved("template.svg").contains("8 servings") and saved("card.svg").contains("8 servings")
   })
 }
 
 test "a refused order saves nothing" with scenarios {
   with_tool(() => {
     expect run_order(22, [round(10)]).exit_code == 1
-    expect read_file("out/template.svg") == none
+    expect read_file("out/template.svg") == none and read_file("out/card.svg") == none
   })
 }
 
@@ -95,5 +95,13 @@ test "a guide that can't be saved exits with 3" with scenarios {
     outcome = run_order(8, [round(20)])
     expect outcome.exit_code == 3 and outcome.stdout == ""
     expect outcome.stderr.starts_with("cakecut: the guide wasn't saved: ")
+  })
+}
+
+test "two runs into one folder leave one order's guide" with scenarios {
+  with_tool(() => {
+    write_order("two.json", 2, [round(20)])
+    write_order("three.json", 3, [round(20)])
+    check_concurrent("two.json out", "three.json out")
   })
 }

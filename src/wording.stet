@@ -51,3 +51,39 @@ pub fn Language.tier_heading(self, guide: Guide, tier: Int) -> Text {
 pub fn Language.ruler(self) -> Text {
   @pick("Imprima em 100%: esta régua mede 10 cm.", "Print at 100%: this ruler is 10 cm long.")
 }
+
+// Returns what to do with one tier, in order.
+pub fn Language.steps(self, guide: Guide, tier: Int) -> List<Text> {
+  var steps = List<Text>()
+  if guide.order.tiers.size > 1 {
+    steps.push(@pick("Separe este andar dos outros.", "Set this tier apart from the others."))
+  }
+
+  if not guide.order.tiers[tier].supports.is_empty() {
+    steps.push(@pick("Retire os suportes, marcados com ×.", "Pull out the supports, marked ×."))
+  }
+
+  cut_count = guide.tier(tier).sum(division => division.layout.cuts.size)
+  if cut_count == 0 {
+    return steps + [@pick("Sirva sem cortar.", "Serve it uncut.")]
+  }
+
+  steps.push(
+    @pick(
+      "Com o molde sobre o bolo, marque as linhas.",
+      "Lay the template on the cake and mark its lines.",
+    )
+  )
+  steps.push(
+    if cut_count == 1 {
+      @pick("Corte reto, de ponta a ponta da linha.", "Cut straight along the line.")
+    } else {
+      @pick(
+        "Corte na ordem, de 1 a {cut_count}, só até onde vai a linha.",
+        "Cut in order, 1 to {cut_count}, stopping where each line ends.",
+      )
+    }
+  )
+
+  steps
+}

@@ -7,4 +7,5 @@ examples=$(dirname "$0")/../examples
 "$PROGRAM" "$examples/fifteen.json" fifteen | grep -q '^50 servings'
 "$PROGRAM" "$examples/wedding.json" wedding | grep -q '^90 servings'
 grep -q "90 fatias" wedding/template.svg
+grep -q "90 fatias" wedding/card.svg
 "$PROGRAM" --help | grep -q usage
