@@ -1,0 +1,167 @@
+// A model of the customer, who has only the printed page. It reads the outlines and the cuts back
+// from an SVG file, and finds the pieces by flooding a fine grid. It calls none of the program.
+
+pub type Spot = (F64, F64)
+pub data Stroke { from: Spot, to: Spot }
+pub data PrintedTier { outline: List<Stroke>, cuts: List<Stroke>, labels: List<Text> }
+
+// `has_core` says whether a circle of the given thickness fits, give or take a cell.
+pub data Patch { area: F64, has_core: Bool }
+
+fn spot(text: Str) -> Spot {
+  (x, some(y)) = text.cut(',') else panic("a spot has a comma")
+  (x.to_float() else panic("x is a number"), y.to_float() else panic("y is a number"))
+}
+
+fn strokes(line: Str) -> List<Stroke> {
+  (_, some(rest)) = line.cut_text(` d="M`) else panic("a path has data")
+  var found = List<Stroke>()
+  for part in rest.cut('"').0.split('M') {
+    var spots = part.trim_suffix("Z").words().map(word => spot(word))
+    if part.ends_with("Z") { spots.push(spots[0]) }
+    for at in 1..spots.size { found.push(Stroke { from: spots[at - 1], to: spots[at] }) }
+  }
+
+  found
+}
+
+pub fn read(svg: Str) -> List<PrintedTier> {
+  var tiers = List<PrintedTier>()
+  for line in svg.lines() {
+    if line.contains(`class="tier"`) {
+      tiers.push(PrintedTier { outline: [], cuts: [], labels: [] })
+    }
+
+    if tiers.is_empty() { continue }
+    edit tier = tiers[tiers.size - 1]
+    if line.contains(`class="outline"`) { tier.outline.append(strokes(line)) }
+    if line.contains(`class="cut"`) { tier.cuts.append(strokes(line)) }
+    if line.contains(`class="order"`) {
+      tier.labels.push(line.trim_suffix("</text>").cut_last('>').1 else panic("it's an element"))
+    }
+  }
+
+  tiers
+}
+
+pub fn Stroke.length(self) -> F64 { (@to.0 - @from.0).hypot(@to.1 - @from.1) }
+
+fn Stroke.at(self, share: F64) -> Spot {
+  (@from.0 + share * (@to.0 - @from.0), @from.1 + share * (@to.1 - @from.1))
+}
+
+pub fn Stroke.gap(self, to: Spot) -> F64 {
+  along = (to.0 - @from.0) * (@to.0 - @from.0) + (to.1 - @from.1) * (@to.1 - @from.1)
+  nearest = @at((along / max(@length().powi(2), 1e-12)).clamp(0.0, 1.0))
+  (nearest.0 - to.0).hypot(nearest.1 - to.1)
+}
+
+// Returns the corners of the box around the strokes.
+pub fn span(all: [Stroke]) -> Stroke {
+  var box = Stroke { from: all[0].from, to: all[0].from }
+  for stroke in all {
+    box.from = (min(box.from.0, stroke.from.0), min(box.from.1, stroke.from.1))
+    box.to = (max(box.to.0, stroke.from.0), max(box.to.1, stroke.from.1))
+  }
+
+  box
+}
+
+// Returns the x at which the stroke passes this y.
+fn Stroke.x_at(self, y: F64) -> F64? {
+  if (@from.1 > y) == (@to.1 > y) { none } else { @at((y - @from.1) / (@to.1 - @from.1)).0 }
+}
+
+fn Stroke.moved(self, move: fn(Spot) -> Spot) -> Stroke {
+  Stroke { from: move(@from), to: move(@to) }
+}
+
+fn whole(x: F64) -> Int { x.floor().to_int() else panic("the page is finite") }
+
+// The grid has a point at each whole x and y.
+const grid = 600
+
+// The grid is set at a slant, so that its errors along a level or upright cut cancel out.
+fn onto_grid(end: Spot, middle: Spot, cell: F64) -> Spot {
+  (x, y) = ((end.0 - middle.0) / cell, (end.1 - middle.1) / cell)
+  (cos, sin) = (F64(0.37).cos(), F64(0.37).sin())
+  (x * cos - y * sin + F64(grid) / 2.0 + 0.31, x * sin + y * cos + F64(grid) / 2.0 + 0.17)
+}
+
+// Marks each point that a stroke parts from the next one to its right.
+fn walls(all: [Stroke]) -> List<Bool> {
+  var marks = List.filled(grid * grid, false)
+  for stroke in all {
+    for y in 0..grid {
+      if stroke.x_at(F64(y)) is some(x) { marks[y * grid + whole(x)] = true }
+    }
+  }
+
+  marks
+}
+
+// Marks each point that's within this distance of a stroke.
+fn margins(all: [Stroke], distance: F64) -> List<Bool> {
+  var marks = List.filled(grid * grid, false)
+  for stroke in all {
+    box = span([stroke, Stroke { from: stroke.to, to: stroke.from }])
+    for y in max(0, whole(box.from.1 - distance))..min(grid, whole(box.to.1 + distance) + 1) {
+      for x in max(0, whole(box.from.0 - distance))..min(grid, whole(box.to.0 + distance) + 1) {
+        at = y * grid + x
+        if not marks[at] { marks[at] = stroke.gap((F64(x), F64(y))) < distance }
+      }
+    }
+  }
+
+  marks
+}
+
+// Returns the patches of cake that the cuts leave.
+pub fn PrintedTier.patches(self, thickness: F64) -> List<Patch> {
+  box = span(@outline)
+  cell = box.length() / F64(grid - 4)
+  outline = @outline.map(stroke => stroke.moved(end => onto_grid(end, box.at(0.5), cell)))
+
+  // The page's numbers are rounded, so a cut goes a hundredth of a millimetre past each end.
+  cuts = @cuts
+    .map(cut => Stroke {
+      from: cut.at(-0.01 / cut.length()),
+      to: cut.at(1.0 + 0.01 / cut.length()),
+    })
+    .map(stroke => stroke.moved(end => onto_grid(end, box.at(0.5), cell)))
+  all = outline + cuts
+  beside = walls(all)
+  below = walls(all.map(stroke => stroke.moved(end => (end.1, end.0))))
+  is_shallow = margins(all, thickness / 2.0 / cell - 0.75)
+
+  var is_seen = List.filled(grid * grid, false), found = List<Patch>()
+  for start in 0..grid * grid {
+    if is_seen[start] { continue }
+    is_seen[start] = true
+    var patch = Patch { area: 0.0, has_core: false }, waiting: List<Int> = [start]
+    while waiting.pop() is some(at) {
+      patch.area += cell * cell
+      if not is_shallow[at] { patch.has_core = true }
+      (x, y) = (at % grid, at / grid)
+      for (is_open, next) in [
+        (x + 1 < grid and not beside[at], at + 1),
+        (x > 0 and not beside[at - 1], at - 1),
+        (y + 1 < grid and not below[x * grid + y], at + grid),
+        (y > 0 and not below[x * grid + y - 1], at - grid),
+      ] {
+        if is_open and not is_seen[next] {
+          is_seen[next] = true
+          waiting.push(next)
+        }
+      }
+    }
+
+    edges_to_left = outline.count(stroke => {
+      stroke.x_at(F64(start / grid)) is some(x) and x < F64(start % grid)
+    })
+
+    if edges_to_left % 2 == 1 { found.push(patch) }
+  }
+
+  found
+}

@@ -1,0 +1,134 @@
+// Follows printed guides as a customer would, and checks the rules in NOTES.md on what that gives.
+import ./card
+import ./guide { Guide, Refusal }
+import ./order { Heart, Hundredths, Length, Numeral, Offset, Order, Outline, Round, Support, Tier }
+import ./paper { PrintedTier }
+import ./slabs { MisplacedSupport }
+import ./template
+
+// The grid measures an area to about half a percent, so a ratio of two may be off by this much.
+const grid_error = 0.01
+
+// The grid cuts a few cells off a sharp tip. A patch under this share of a serving is such a crumb.
+const crumb = 0.005
+
+fn in_millimetres(length: Length) -> F64 { F64(length.units) / 10.0 }
+
+fn check_servings(order: Order, tiers: [PrintedTier]) {
+  var portions = List<(F64, Bool)>()
+  for at, tier in tiers {
+    for patch in tier.patches(in_millimetres(order.min_thickness)) {
+      portions.push((patch.area * in_millimetres(order.tiers[at].height), patch.has_core))
+    }
+  }
+
+  fair_share = portions.sum(portion => portion.0) / F64(order.guests)
+  servings = portions.filter(portion => portion.0 > crumb * fair_share)
+  expect servings.size == order.guests
+  expect servings.all(serving => serving.1)
+
+  volumes = servings.map(serving => serving.0).sorted_by(volume => volume)
+  tolerance = F64(order.tolerance_percent.units) / 1000.0
+  expect volumes[volumes.size - 1] / volumes[0] <= 1.0 + tolerance + grid_error
+}
+
+// Each cut starts and ends at the cake's edge or at a cut with a lower number.
+fn check_order(tier: PrintedTier) {
+  expect tier.labels == List.filled_by(tier.cuts.size, at => "{at + 1}")
+  for at, cut in tier.cuts {
+    made = tier.outline + tier.cuts[..at]
+    expect [cut.from, cut.to].all(end => made.any(stroke => stroke.gap(end) < 0.01))
+  }
+}
+
+fn check_full_size(tier: Tier, printed: PrintedTier) {
+  length = match tier.outline {
+    :round(round) => round.diameter
+    :heart(heart) => heart.length
+    :numeral(numeral) => numeral.length
+  }
+
+  box = paper.span(printed.outline)
+  expect (box.to.1 - box.from.1).is_near(in_millimetres(length), 0.01)
+}
+
+// The card's cuts are the template's, scaled down.
+fn check_card(large: PrintedTier, small: PrintedTier) {
+  expect small.labels == large.labels and small.cuts.size == large.cuts.size
+  (big, little) = (paper.span(large.outline), paper.span(small.outline))
+  scale = little.length() / big.length()
+  for at, cut in large.cuts {
+    for (end, copied) in [(cut.from, small.cuts[at].from), (cut.to, small.cuts[at].to)] {
+      expect ((end.0 - big.from.0) * scale).is_near(copied.0 - little.from.0, 0.01)
+      expect ((end.1 - big.from.1) * scale).is_near(copied.1 - little.from.1, 0.01)
+    }
+  }
+}
+
+fn check(order: Order) {
+  guide = Guide(order)
+  tiers = paper.read(template.draw(guide, :pt))
+  panels = paper.read(card.draw(guide, :pt))
+  expect tiers.size == order.tiers.size and panels.size == order.tiers.size
+  check_servings(order, tiers)
+  for at, tier in tiers {
+    check_order(tier)
+    check_full_size(order.tiers[at], tier)
+    check_card(tier, panels[at])
+  }
+}
+
+type Shape = Int where 0 <= it <= 12
+
+fn outline(shape: Shape, length: Length, width: Length?) -> Outline {
+  match shape {
+    10 => :heart(Heart { length, width })
+    11 => :round(Round { diameter: length })
+    12 => :numeral(Numeral { digits: "50", length, width })
+    digit => :numeral(Numeral { digits: "{digit}", length, width })
+  }
+}
+
+test "each shape gives what its guide promises" {
+  set_time_limit(120s)
+  tier = Tier { outline: outline(each(0..=11), 32, none), height: 7 }
+  check(Order { guests: each(1, 3, 23), tiers: [tier], tolerance_percent: 0.1 })
+}
+
+test "the examples give what their guides promise" {
+  check(order.read(each(heart_json, fifteen_json, wedding_json)))
+}
+
+const heart_json: [u8] = embed "../examples/heart.json"
+const fifteen_json: [u8] = embed "../examples/fifteen.json"
+const wedding_json: [u8] = embed "../examples/wedding.json"
+
+type Across = Hundredths where 15 <= it <= 40
+type Height = Hundredths where 5 <= it <= 10
+type Place = Int where -8 <= it <= 8
+type Places = List<(Place, Place)> where it.size <= 3
+type Party = Int where 1 <= it <= 24
+data Sketch { shape: Shape, length: Across, width: Across?, height: Height, supports: Places }
+
+// Keeps those of the sketch's supports that stand in the cake.
+fn Sketch.tier(self) -> Tier {
+  var tier = Tier { outline: outline(@shape, @length, @width), height: @height }
+  for (x, y) in @supports {
+    tier.supports.push(Support {
+      x: Hundredths.units(x * 100),
+      y: Hundredths.units(y * 100),
+      diameter: 1.2,
+    })
+
+    _ = slabs.of(Order { guests: 1, tiers: [tier] }) catch _ { _ = tier.supports.pop() }
+  }
+
+  tier
+}
+
+test "any guide that's made keeps its promises" (top: Sketch, bottom: Sketch?, guests: Party) {
+  set_time_limit(120s)
+  var tiers: List<Tier> = [top.tier()]
+  if bottom is some(sketch) { tiers.push(sketch.tier()) }
+  check(Order { guests, tiers, tolerance_percent: 25 }) catch Refusal(_) {}
+}
