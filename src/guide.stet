@@ -42,7 +42,7 @@ fn divide(order: Order, cakes: [Slab]) -> List<Division> {
   if order.guests > cakes.sum(slab => capacity(slab, thickness)) { fail Refusal.too_small }
 
   volumes = cakes.map(slab => slab.volume_of(slab.top))
-  var limits = List.filled(cakes.size, order.guests)
+  var limits: List<Int> = List.filled(cakes.size, order.guests)
   var layouts = Map<(Int, Int), Layout>(), first_thin_tier: Int? = none
   while sharing.share(volumes, limits, order.guests) is some(counts) {
     ratio = sharing.ratio(volumes, counts)

@@ -52,3 +52,7 @@ test "the smallest cake meets the tightest tolerance" {
 
   expect counts(order) == [7]
 }
+
+test "a slab that's too thin even as one serving is refused" {
+  expect Guide(Order { guests: 1, tiers: [numeral_tier("8", 5)] }) fails Refusal.too_thin(0)
+}
