@@ -112,6 +112,10 @@ fn moves(task: Task) -> List<Move> {
   found
 }
 
+spec fn Draft.is_for(self, count: Int) -> Bool {
+  @layout.servings.size == count and @layout.cuts.size == count - 1
+}
+
 fn Draft.rank(self) -> (Int, F64) { (@thin_count, @cost) }
 
 fn serve(piece: Piece, thickness: F64) -> Draft {
@@ -139,6 +143,8 @@ fn follow(task: Task, move: Move, divide: fn(Task) -> Draft?) -> Draft? {
 }
 
 fn hasty_draft(task: Task, thickness: F64) -> Draft? {
+  claim if result is some(draft) { draft.is_for(task.count) }
+
   if task.count == 1 { return serve(task.piece, thickness) }
 
   options = moves(task)
@@ -154,6 +160,8 @@ fn hasty_draft(task: Task, thickness: F64) -> Draft? {
 
 // Follows each move in haste, and returns the one that does best, with its draft.
 fn audition(task: Task, options: [Move], thickness: F64) -> (Move, Draft)? {
+  claim if result is some((_, draft)) { draft.is_for(task.count) }
+
   drafts = parallel.map(options, move => {
     follow(task, move, side => hasty_draft(side, thickness)).map(draft => (move, draft))
   })
@@ -162,6 +170,8 @@ fn audition(task: Task, options: [Move], thickness: F64) -> (Move, Draft)? {
 }
 
 fn careful_draft(task: Task, thickness: F64) -> Draft? {
+  claim if result is some(draft) { draft.is_for(task.count) }
+
   if task.count == 1 { return serve(task.piece, thickness) }
 
   options = moves(task)
@@ -178,6 +188,9 @@ fn careful_draft(task: Task, thickness: F64) -> Draft? {
 // Returns the best layout that the search finds in which every serving can be lifted.
 pub fn find(top: Piece, count: Int, thickness: F64) -> Layout? {
   require count >= 1
+  claim if result is some(found) {
+    found.servings.size == count and found.cuts.size == count - 1
+  }
 
   draft = try careful_draft(Task { piece: top, count, grain: geometry.heading(0.0) }, thickness)
   if draft.thin_count == 0 { draft.layout } else { none }

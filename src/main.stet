@@ -26,6 +26,11 @@ Options is cli.Cli {
 // The ways that a run can fail. Each one holds the message for the baker.
 type Failure = no_layout(Text) | bad_order(Text) | write_failed(Text)
 
+// A refused order neither saves a guide nor removes an earlier one.
+claim before io.save(_, _) { Guide.new returned _ }
+claim before io.remove(_, _) { Guide.new returned _ }
+claim never uses files except [files.read, io.make_folders, io.lock, io.remove, io.save]
+
 fn read_order(file: Path) -> Order {
   source = io.read(file) catch e { fail Failure.bad_order("{e}") }
   order.read(source) catch e { fail Failure.bad_order("the order isn't valid: {e}") }
