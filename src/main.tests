@@ -1,5 +1,7 @@
 // These tests run the real main on a simulated machine.
+import system { FakeDisk }
 import server/scenarios { CommandResult, check_concurrent, read_file, run_command, write_file }
+import ./samples { round_tier }
 
 fn with_tool(scene: fn()) { scenarios.run(main, autostart: false, files: [], scene) }
 
@@ -104,4 +106,17 @@ test "two runs into one folder leave one order's guide" with scenarios {
     write_order("three.json", 3, [round(20)])
     check_concurrent("two.json out", "three.json out")
   })
+}
+
+test "a card is never left beside another order's template"
+    with Fs, Disk, FileInfo, FileControl = FakeDisk.new() {
+  save(Guide(Order { guests: 2, tiers: [round_tier(20, 5)] }), :en, "out")
+  Disk.power_loss_after = each(0..16)
+  save(Guide(Order { guests: 3, tiers: [round_tier(20, 5)] }), :en, "out") catch io.Error(_) {}
+  Disk.restart(each(0..4))
+
+  sheet = io.read_text("out/template.svg")
+  if io.exists("out/card.svg") {
+    expect io.read_text("out/card.svg").contains("3 servings") == sheet.contains("3 servings")
+  }
 }

@@ -1,0 +1,17 @@
+#!/bin/sh
+# Cuts a cake for 2,000 guests, which is far more than a bakery sells, with the built program.
+set -eu
+
+cat > order.json <<'ORDER'
+{"guests": 2000, "tiers": [
+  {"outline": {"shape": "numeral", "digits": "80", "length": 70}, "height": 8},
+  {"outline": {"shape": "heart", "length": 90}, "height": 8},
+  {"outline": {"shape": "round", "diameter": 140}, "height": 8,
+   "supports": [{"x": -20, "y": 10, "diameter": 2}, {"x": 20, "y": 10, "diameter": 2}]}
+]}
+ORDER
+"$PROGRAM" order.json out | grep -q '^2,000 servings'
+
+# Each of the four cakes takes one cut fewer than it has servings.
+test "$(grep -c 'class="cut"' out/template.svg)" = 1996
+test "$(grep -c 'class="cut"' out/card.svg)" = 1996
