@@ -6,12 +6,16 @@ import ./geometry { Point }
 // A line of text is centered on `center`, and shrinks if it would be wider than `width`.
 pub data Column { center: F64, width: F64 }
 
-// A generous guess at a character's width, as a share of the font's size.
-const character_width = 0.56
+// Guesses a text's width at a font size of 1. Only small letters, digits and spaces count as
+// narrow.
+fn text_width(text: Str) -> F64 {
+  text.char_list()
+    .sum(character => if character is 'a'..='z' | '0'..='9' | ' ' { 0.53 } else { 0.8 })
+}
 
 pub fn Column.line(self, y: F64, size: F64, text: Str) -> Html {
   if text.is_empty() { return "" }
-  fitted = min(size, @width / (character_width * F64(text.char_count())))
+  fitted = min(size, @width / text_width(text))
   """
     <text x="{number(@center)}" y="{number(y)}" font-size="{number(fitted)}" text-anchor="middle">{text}</text>
 
@@ -38,4 +42,11 @@ pub fn document(title: Str, extent: Point, zoom: F64, body: [Html]) -> Text {
     """
 
   page.xml()
+}
+
+test "a line shrinks to fit its column, and more so in capitals" {
+  column = Column { center: 50.0, width: 53.0 }
+  expect column.line(0.0, 6.0, "bolo").text().contains(`font-size="6"`)
+  expect column.line(0.0, 6.0, "bolo".repeat(5)).text().contains(`font-size="5"`)
+  expect column.line(0.0, 6.0, "BOLO".repeat(5)).text().contains(`font-size="3.31`)
 }
