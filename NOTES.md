@@ -19,3 +19,22 @@
 4. No serving is too thin to lift.
 5. If no layout passes, the baker is told why, and no guide is written.
 6. The template is the size of the cake, and the card shows the same cuts in the same order.
+
+## Other rules
+- Each digit of a numeral is a cake of its own. A tier's digits stand in a row, 8% of their length
+  apart, and supports are measured from the middle of that row.
+- Every tier and digit is served, so an order with fewer guests than those is refused.
+- A support has to be wholly inside the cake and clear of the others. It goes right through its tier.
+- A serving can be lifted if a circle of `min_thickness` fits in it, and it has no narrower neck with
+  more than a tenth of the serving on each side. A pointed tip is allowed.
+- Each cut goes from edge to edge of one piece, across any holes, at a multiple of 15°. Level and
+  upright cuts are preferred, so a round cake is usually cut in rows and not in wedges.
+- If a tier's share is too thin, other tiers take more servings, as far as the tolerance allows.
+- A sharing needs 0.01% to spare, so one that's exactly at the tolerance is refused, and the baker is
+  told the tolerance that it needs.
+- Cuts are numbered from 1 in each tier. The same order always gives the same guide.
+- The card grows beyond A6 if its numbers would be too small to read, as with more than about 140
+  servings in a round tier, or with many digits.
+- An unknown field in an order is refused.
+- A new guide replaces the folder's old one, and a refused order leaves the old one there. A run
+  that's cut short may leave a template with no card, but never with another order's card.
