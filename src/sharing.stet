@@ -80,7 +80,6 @@ pub fn share(volumes: [Volume], limits: [Int], guests: Int) -> List<Int>? {
   var best = counts, lowered = limits.map(limit => min(limit, guests))
   loop {
     invariant is_sharing(counts, limits, guests) and is_sharing(best, limits, guests)
-    invariant lowered.size == limits.size
     invariant every slab in 0..limits.size { lowered[slab] <= limits[slab] }
 
     sizes = List.filled_by(counts.size, slab => serving_size(volumes, counts, slab))
