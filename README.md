@@ -53,9 +53,10 @@ Lengths are in centimetres, from 0.1 to 1000, with up to two decimal places.
   tolerance. Measuring the volumes is only tested.
 - No file is saved or removed unless a guide was made.
 
-**Checked on every run,** on the finished pieces, by a check that's proved to be impossible to skip
-- There are as many servings as guests, they add up to the cake, and they're within the tolerance.
-- Each is one connected piece, and thick enough to lift.
+**Checked on every run,** on the finished pieces. It's proved that no guide is made without this.
+- There are as many servings as guests, and they're within the tolerance.
+- The servings of each tier or digit in the guide add up to it.
+- Each serving is one connected piece, and thick enough to lift.
 
 **Only tested**
 - The geometry, including what those checks measure, and that the printed lines give those pieces.
