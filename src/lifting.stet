@@ -1,5 +1,5 @@
 // Whether a serving is thick enough to lift. It needs a core as wide as the least thickness, and no
-// neck narrower than that, where it would break.
+// neck narrower than that, where it would break. Nor may any bit of it hang by a thread.
 import ./geometry { Bounds, Point, point }
 import ./knife { Line }
 import ./piece { Piece }
@@ -7,6 +7,11 @@ import ./piece { Piece }
 // A narrow place counts as a neck if more than this share of the serving hangs on each side of it.
 // Less than that is a tip or a corner.
 const tip_share = 0.1
+
+// A thread is this share of the least thickness, and only a crumb, with this share of the serving,
+// may hang by one.
+const thread_share = 0.1
+const crumb_share = 0.003
 
 // The search for a core may miss one that has less than this much room to spare, in millimetres.
 const core_precision = 0.05
@@ -46,10 +51,9 @@ pub fn find_core(piece: Piece, diameter: F64) -> Point? {
   none
 }
 
-// Looks for a neck between an inward corner and another edge. A convex piece has none.
-fn is_pinched(piece: Piece, thickness: F64) -> Bool {
-  ring = piece.outer
-  tip = tip_share * piece.area()
+// Looks for a gap narrower than `thickness` between an inward corner and another edge, with more
+// area than `tip` on each side. A convex ring has none.
+fn is_pinched(ring: [Point], thickness: F64, tip: F64) -> Bool {
   whole = geometry.area(ring)
   for at, corner in ring {
     previous = ring[(at + ring.size - 1) % ring.size]
@@ -92,8 +96,40 @@ fn is_perforated(piece: Piece, thickness: F64) -> Bool {
   false
 }
 
+// If the wall between a hole and the ring is thinner than a thread, returns the ring as it would be
+// with that wall broken, so that it goes in and around the hole.
+fn break_wall(ring: [Point], hole: [Point], thread: F64) -> List<Point>? {
+  for corner, spot in hole {
+    for at in 0..ring.size {
+      door = geometry.edge(ring, at).nearest_to(spot)
+      if (door - spot).length() >= thread { continue }
+      around = (hole[corner..] + hole[..corner + 1]).reversed()
+      return ring[..at + 1] + [door] + around + [door] + ring[at + 1..]
+    }
+  }
+
+  none
+}
+
+// Looks for a bit that's joined on in theory, and would fall off on a plate.
+fn hangs_by_thread(piece: Piece, thread: F64) -> Bool {
+  var ring = piece.outer, holes = piece.holes, at = 0
+  while at < holes.size {
+    if break_wall(ring, holes[at], thread) is some(opened) {
+      ring = opened
+      _ = holes.remove(at)
+      at = 0  // The new edge may be close to a hole that was already passed.
+    } else {
+      at += 1
+    }
+  }
+
+  is_pinched(ring, thread, crumb_share * piece.area())
+}
+
 pub fn can_lift(piece: Piece, thickness: F64) -> Bool {
-  not is_pinched(piece, thickness)
+  not is_pinched(piece.outer, thickness, tip_share * piece.area())
+    and not hangs_by_thread(piece, thread_share * thickness)
     and find_core(piece, thickness) is not none
     and not is_perforated(piece, thickness)
 }

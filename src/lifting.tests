@@ -39,3 +39,16 @@ test "a hole that leaves thin walls makes a neck" {
   expect can_lift(Piece { ..block(90, 32), holes: [rectangle(40, 11, 10, 10)] }, 20.0)
   expect can_lift(frame(), 30.0)
 }
+
+test "a corner can't hang by a thread, though one thin wall does no harm" {
+  hanging = Piece {
+    outer: ring([(0, 0), (55, 0), (55, 8), (45, 8), (45, 1), (40, 1), (40, 40), (0, 40)]),
+  }
+
+  expect not can_lift(hanging, 20.0)
+
+  in_corner = ring([(1, 9), (9, 1), (17, 9), (9, 17)])
+  by_side = ring([(1, 30), (9, 22), (17, 30), (9, 38)])
+  expect not can_lift(Piece { ..block(60, 60), holes: [in_corner] }, 20.0)
+  expect can_lift(Piece { ..block(60, 60), holes: [by_side] }, 20.0)
+}

@@ -132,3 +132,9 @@ test "any guide that's made keeps its promises" (top: Sketch, bottom: Sketch?, g
   if bottom is some(sketch) { tiers.push(sketch.tier()) }
   check(Order { guests, tiers, tolerance_percent: 25 }) catch Refusal(_) {}
 }
+
+test "a support by the edge doesn't cut a corner off its serving" {
+  seven = Sketch { shape: 7, length: 15.63, width: none, height: 5, supports: [(3, 0)] }
+  one = Sketch { shape: 1, length: 15, width: none, height: 5, supports: [] }
+  check(Order { guests: 15, tiers: [seven.tier(), one.tier()], tolerance_percent: 25 })
+}
