@@ -3,7 +3,7 @@
 import ./layout { Layout }
 import ./lifting
 import ./order { Order, Tolerance, millimetres }
-import ./slabs { Slab, Volume }
+import ./slabs { MisplacedSupport, Slab, Volume }
 
 // A slab, and how it's cut.
 pub data Division { slab: Slab, layout: Layout }
@@ -36,9 +36,19 @@ pub fn Division.is_sound(self, thickness: F64) -> Bool {
     })
 }
 
-pub fn is_fair(order: Order, divisions: [Division]) -> Bool {
+// Whether the divisions are of the order's own slabs: all of them, in order, and no others.
+pub fn is_cake_ordered(order: Order, divisions: [Division]) -> Bool {
+  ordered = slabs.of(order) catch MisplacedSupport(_) { return false }
+  divisions.map(division => division.slab) == ordered
+}
+
+pub fn serves_everyone(order: Order, divisions: [Division]) -> Bool {
   volumes = serving_volumes(divisions)
   volumes.size == order.guests
     and are_even(volumes, order.tolerance_percent)
     and divisions.all(division => division.is_sound(millimetres(order.min_thickness)))
+}
+
+pub fn is_fair(order: Order, divisions: [Division]) -> Bool {
+  is_cake_ordered(order, divisions) and serves_everyone(order, divisions)
 }

@@ -1,6 +1,7 @@
-import ./order { Round, Tier }
+import ./guide { Guide }
+import ./order { Round, Support, Tier }
 import ./piece { Piece }
-import ./samples { block, ring }
+import ./samples { block, ring, round_tier }
 
 const for_two = Order {
   guests: 2,
@@ -17,19 +18,19 @@ fn strips(slab_width: Int, widths: [Int], height: F64 = 50.0) -> Division {
 
 test "servings may differ by the tolerance, and no more" {
   expect are_even([1000, 1100, 1050], 10) and not are_even([1000, 1101, 1050], 10)
-  expect is_fair(for_two, [strips(105, [50, 55])])
-  expect not is_fair(for_two, [strips(106, [50, 56])])
+  expect serves_everyone(for_two, [strips(105, [50, 55])])
+  expect not serves_everyone(for_two, [strips(106, [50, 56])])
 }
 
 test "servings are compared by volume, across tiers" {
-  expect is_fair(for_two, [strips(50, [50]), strips(25, [25], height: 100.0)])
-  expect not is_fair(for_two, [strips(50, [50]), strips(50, [50], height: 100.0)])
+  expect serves_everyone(for_two, [strips(50, [50]), strips(25, [25], height: 100.0)])
+  expect not serves_everyone(for_two, [strips(50, [50]), strips(50, [50], height: 100.0)])
 }
 
 test "a wrong count, a leftover, a thin serving and a severed one are all unfair" {
-  expect not is_fair(for_two, [strips(90, [30, 30, 30])])
-  expect not is_fair(for_two, [strips(61, [30, 30])])
-  expect not is_fair(for_two, [strips(38, [19, 19])])
+  expect not serves_everyone(for_two, [strips(90, [30, 30, 30])])
+  expect not serves_everyone(for_two, [strips(61, [30, 30])])
+  expect not serves_everyone(for_two, [strips(38, [19, 19])])
 
   twisted = Piece { outer: ring([(0, 0), (200, 0), (90, 200), (110, 200)]) }
   division = Division {
@@ -37,5 +38,36 @@ test "a wrong count, a leftover, a thin serving and a severed one are all unfair
     layout: Layout { cuts: [], servings: [twisted] },
   }
 
-  expect not is_fair(Order { ..for_two, guests: 1 }, [division])
+  expect not serves_everyone(Order { ..for_two, guests: 1 }, [division])
+}
+
+const twins = Order { guests: 8, tiers: [round_tier(20, 5), round_tier(20, 5)] }
+
+test "servings of some other cake aren't fair, however even they are" {
+  expect is_fair(twins, Guide(twins).divisions)
+
+  tier = twins.tiers[0]
+  pierced = Tier { ..tier, supports: [Support { x: 1, y: 1, diameter: 1 }] }
+  others: List<List<Tier>> = [
+    [tier],
+    [tier, tier, tier, tier],
+    [tier, round_tier(20, 5.01)],
+    [tier, round_tier(20.01, 5)],
+    [tier, pierced],
+  ]
+
+  for tiers in others {
+    divisions = Guide(Order { ..twins, tiers }).divisions
+    expect serves_everyone(twins, divisions) and not is_fair(twins, divisions)
+  }
+}
+
+test "a tier can't be cut twice, or out of its turn" {
+  [top, bottom] = Guide(twins).divisions else panic("there are two slabs")
+  expect not is_fair(twins, [top, top]) and not is_fair(twins, [bottom, top])
+}
+
+test "nothing is fair for an order with a misplaced support" {
+  outside = Tier { ..twins.tiers[0], supports: [Support { x: 30, y: 0, diameter: 1 }] }
+  expect not is_fair(Order { ..twins, tiers: [twins.tiers[0], outside] }, Guide(twins).divisions)
 }

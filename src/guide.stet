@@ -11,6 +11,9 @@ import ./slabs { Slab, Volume }
 pub type Guide { pub readonly order: Order, pub readonly divisions: List<Division> }
   claim fairness.is_fair(@order, @divisions)
 
+  // No tier or digit is left out, and none is served at another height than was ordered.
+  claim slabs.match_tiers(@divisions.map(division => division.slab), @order.tiers)
+
 pub type Refusal =
   | too_few_guests(slab_count: Int)
   | uneven(needed_percent: Tenths)  // with the tolerance that would allow the closest sharing
@@ -37,6 +40,8 @@ fn uneven(ratio: F64) -> Refusal {
 // Shares out the servings and lays out each slab. If a slab's share comes out too thin, the others
 // take more, for as long as the tolerance allows.
 fn divide(order: Order, cakes: [Slab]) -> List<Division> {
+  claim if succeeds { identical(result.map(division => division.slab), cakes) }
+
   thickness = millimetres(order.min_thickness)
   if order.guests < cakes.size { fail Refusal.too_few_guests(cakes.size) }
   if order.guests > cakes.sum(slab => capacity(slab, thickness)) { fail Refusal.too_small }
@@ -53,6 +58,8 @@ fn divide(order: Order, cakes: [Slab]) -> List<Division> {
 
     var divisions = List<Division>()
     for at, slab in cakes {
+      invariant identical(divisions.map(division => division.slab), cakes[..at])
+
       found = if counts[at] > capacity(slab, thickness) {
         none
       } else {

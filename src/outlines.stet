@@ -100,8 +100,15 @@ fn side_by_side(cakes: [Piece], gap: F64) -> List<Piece> {
   row
 }
 
-// Returns a tier's cakes, centered on the origin. Each digit of a numeral is a cake of its own.
+// Each digit of a numeral is a cake of its own.
+pub spec fn cake_count(outline: Outline) -> Int {
+  if outline is :numeral(numeral) { numeral.digits.size } else { 1 }
+}
+
+// Returns a tier's cakes, centered on the origin.
 pub fn cakes(outline: Outline) -> List<Piece> {
+  claim result.size == cake_count(outline) and result.size >= 1
+
   match outline {
     :round(round) => [sized(Piece { outer: ellipse((0, 0), (50, 50)) }, round.diameter, none)]
     :heart(size) => [sized(heart(), size.length, size.width)]

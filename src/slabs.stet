@@ -41,18 +41,32 @@ fn pull_out(support: Support, edit cakes: [Piece]) -> Bool {
   true
 }
 
+// Whether each slab is as high as its tier, and each tier has one slab, or one for each digit.
+pub spec fn match_tiers(slabs: [Slab], tiers: [Tier]) -> Bool {
+  (every slab in slabs {
+    0 <= slab.tier < tiers.size and identical(slab.height, millimetres(tiers[slab.tier].height))
+  })
+    and every index, tier in tiers {
+      slabs.count(slab => slab.tier == index) == outlines.cake_count(tier.outline)
+    }
+}
+
 // Returns the order's slabs, from the top tier down and from left to right.
 pub fn of(order: Order) -> List<Slab> {
+  claim if succeeds { match_tiers(result, order.tiers) }
+
   var slabs = List<Slab>()
   for index, tier in order.tiers {
+    invariant match_tiers(slabs, order.tiers[..index])
+
     var cakes = outlines.cakes(tier.outline)
     for at, support in tier.supports {
+      invariant cakes.size == outlines.cake_count(tier.outline)
+
       if not pull_out(support, edit cakes) { fail MisplacedSupport { tier: index, support: at } }
     }
 
-    for top in take cakes {
-      slabs.push(Slab { tier: index, top, height: millimetres(tier.height) })
-    }
+    slabs.append(cakes.map(top => Slab { tier: index, top, height: millimetres(tier.height) }))
   }
 
   slabs
