@@ -1,13 +1,12 @@
 // Chooses where each cut's number goes, so that there's no doubt which cut it belongs to.
-import ./fairness { Division }
 import ./geometry { Point, Segment }
+import ./piece { Piece }
 
 // Places along a cut to try, on each side of its middle.
 const steps = 9
 
 // Returns a spot on each cut, in order, for a round badge of this radius.
-pub fn place(division: Division, radius: F64) -> List<Point> {
-  cuts = division.layout.cuts
+pub fn place(top: Piece, cuts: [Segment], radius: F64) -> List<Point> {
   var spots = List<Point>()
   for at, cut in cuts {
     middle = cut.from.mix(cut.to, 0.5)
@@ -17,7 +16,7 @@ pub fn place(division: Division, radius: F64) -> List<Point> {
 
     // Room beyond twice the radius is no better, so of the roomy spots, the most central one wins.
     best = candidates(cut).min_by(spot => {
-      var room = min(2.0 * radius, division.slab.top.depth_at(spot))
+      var room = min(2.0 * radius, top.depth_at(spot))
       for other in other_cuts { room = min(room, other.distance_to(spot)) }
       for other in other_spots { room = min(room, (other - spot).length() - radius) }
       (-room, (spot - middle).length())

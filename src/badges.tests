@@ -1,15 +1,9 @@
 import ./geometry { point }
-import ./layout { Layout }
-import ./piece { Piece }
 import ./samples { block, frame }
-import ./slabs { Slab }
 
 const across = Segment { from: point(0.0, 45.0), to: point(90.0, 45.0) }
 
-fn spots(top: Piece, cuts: List<Segment>) -> List<Point> {
-  slab = Slab { tier: 0, top, height: 50.0 }
-  place(Division { slab, layout: Layout { cuts, servings: [] } }, 4.0)
-}
+fn spots(top: Piece, cuts: List<Segment>) -> List<Point> { place(top, cuts, 4.0) }
 
 test "a number sits in the middle of its cut" {
   expect spots(block(90, 90), [across]) == [point(45.0, 45.0)]

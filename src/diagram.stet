@@ -73,8 +73,9 @@ pub fn draw(guide: Guide, tier: Int, view: View) -> Html {
     }
 
     lines.push("<path class=\"outline\" d=\"{view.path(division.slab.top)}\"/>\n")
-    spots = badges.place(division, view.badge_radius / view.scale)
-    for at, cut in division.layout.cuts {
+    cuts = division.layout.cuts.map(cut => cut.segment)
+    spots = badges.place(division.slab.top, cuts, view.badge_radius / view.scale)
+    for at, cut in cuts {
       ends = "M{view.coordinates(cut.from)} {view.coordinates(cut.to)}"
       lines.push("<path class=\"cut\" d=\"{ends}\" stroke=\"{accent}\"/>\n")
       numbers.push(badge(view, spots[at], "{numbers.size + 1}"))

@@ -1,5 +1,6 @@
 // The promises that a guide makes. They're checked on the servings that come out of the cuts, so
 // nothing here depends on how those were found.
+import ./knife
 import ./layout { Layout }
 import ./lifting
 import ./order { Order, Tolerance, millimetres }
@@ -42,6 +43,11 @@ pub fn is_cake_ordered(order: Order, divisions: [Division]) -> Bool {
   divisions.map(division => division.slab) == ordered
 }
 
+// Whether making the layout's cuts on the slab, in order, gives exactly the layout's servings.
+pub fn Division.is_cut_as_shown(self) -> Bool {
+  knife.make_cuts(@slab.top, @layout.cuts) == @layout.servings
+}
+
 pub fn serves_everyone(order: Order, divisions: [Division]) -> Bool {
   volumes = serving_volumes(divisions)
   volumes.size == order.guests
@@ -50,5 +56,7 @@ pub fn serves_everyone(order: Order, divisions: [Division]) -> Bool {
 }
 
 pub fn is_fair(order: Order, divisions: [Division]) -> Bool {
-  is_cake_ordered(order, divisions) and serves_everyone(order, divisions)
+  is_cake_ordered(order, divisions)
+    and divisions.all(division => division.is_cut_as_shown())
+    and serves_everyone(order, divisions)
 }

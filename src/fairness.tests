@@ -1,3 +1,4 @@
+import ./geometry { point }
 import ./guide { Guide }
 import ./order { Round, Support, Tier }
 import ./piece { Piece }
@@ -70,4 +71,24 @@ test "a tier can't be cut twice, or out of its turn" {
 test "nothing is fair for an order with a misplaced support" {
   outside = Tier { ..twins.tiers[0], supports: [Support { x: 30, y: 0, diameter: 1 }] }
   expect not is_fair(Order { ..twins, tiers: [twins.tiers[0], outside] }, Guide(twins).divisions)
+}
+
+test "fair servings don't count if the cuts wouldn't give them" {
+  order = Order { guests: 5, tiers: [round_tier(20, 5)] }
+  [division] = Guide(order).divisions else panic("there's one slab")
+  expect is_fair(order, [division])
+
+  var cuts = copy division.layout.cuts
+  at = each(0..4)
+  match each("missing", "repeated", "early", "short", "moved", "another's") {
+    "missing" => { _ = cuts.remove(at) }
+    "repeated" => cuts.push(cuts[at])
+    "early" => cuts.swap(0, max(1, at))
+    "short" => cuts[at].segment.to = cuts[at].segment.from.mix(cuts[at].segment.to, 0.99)
+    "moved" => cuts[at].segment.from = cuts[at].segment.from + point(0.1, 0.1)
+    else => cuts = Guide(Order { ..order, guests: 6 + at }).divisions[0].layout.cuts.first_items(4)
+  }
+
+  forged = Division { ..division, layout: Layout { ..division.layout, cuts } }
+  expect serves_everyone(order, [forged]) and not is_fair(order, [forged])
 }

@@ -9,8 +9,11 @@ import ./piece { Piece }
 // `along` is a unit vector, and `level` is how far the line lies to the left of the origin.
 pub data Line { along: Point, level: F64 }
 
+// The segment is what's printed. The line and the chord let the same cut be made again exactly.
+pub data Cut { segment: Segment, line: Line, chord_index: Int }
+
 // The left and right are those of someone who follows the cut.
-pub data Split { cut: Segment, left: Piece, right: Piece }
+pub data Split { cut: Cut, left: Piece, right: Piece }
 
 data Crossing { edge: Int, spot: Point, is_entry: Bool }
 data Chord { entry: Crossing, exit: Crossing }
@@ -98,5 +101,28 @@ pub fn split(piece: Piece, line: Line, chord_index: Int) -> Split? {
     side.holes.push(hole)
   }
 
-  Split { cut: Segment { from: entry.spot, to: exit.spot }, left, right }
+  cut = Cut { segment: Segment { from: entry.spot, to: exit.spot }, line, chord_index }
+  Split { cut, left, right }
+}
+
+// Makes the cuts in order, and returns the pieces that they leave. The left of each cut is finished
+// before its right. It's none if a cut doesn't go from edge to edge of a piece that's still to
+// come.
+pub fn make_cuts(top: Piece, cuts: [Cut]) -> List<Piece>? {
+  claim if result is some(pieces) { pieces.size == cuts.size + 1 }
+
+  var finished = List<Piece>(), waiting: List<Piece> = [top]
+  for cut in cuts {
+    loop {
+      piece = try waiting.pop()
+      if split(piece, cut.line, cut.chord_index) is some(parts) and parts.cut == cut {
+        waiting.append([parts.right, parts.left])
+        break
+      }
+
+      finished.push(piece)
+    }
+  }
+
+  finished + waiting.reversed()
 }

@@ -26,6 +26,15 @@ test "a hole is divided by a cut across it, and otherwise stays with its side" {
   expect areas(frame(), level_line(80.0), 0) == (900.0, 6300.0)
 }
 
+test "cuts are made again only in an order that works" {
+  halves = split(block(90, 30), level_line(10.0), 0) else panic("the line meets the block")
+  upright = Line.through(point(30.0, 0.0), point(0.0, 1.0))
+  ends = split(halves.right, upright, 0) else panic("the line meets the half")
+  expect make_cuts(block(90, 30), [halves.cut, ends.cut]) == [halves.left, ends.left, ends.right]
+  expect make_cuts(block(90, 30), [ends.cut, halves.cut]) == none
+  expect make_cuts(block(91, 30), [halves.cut]) == none
+}
+
 type Digit = Int where 0 <= it <= 9
 type Degrees = Int where 0 <= it < 360
 type Level = Int where -150 <= it <= 150

@@ -4,13 +4,14 @@
 // by a quick estimate. The best few are each followed to the end in haste, the winner is kept, and
 // its two sides are then searched in the same way.
 import parallel
-import ./geometry { Point, Segment }
+import ./geometry { Point }
+import ./knife { Cut }
 import ./lifting
 import ./piece { Piece }
 import ./portions { Portion }
 
 // The cuts are in the order in which they're made.
-pub data Layout { cuts: List<Segment>, servings: List<Piece> }
+pub data Layout { cuts: List<Cut>, servings: List<Piece> }
 
 // A layout that's being considered. A lower cost is better.
 data Draft { layout: Layout, thin_count: Int, cost: F64 }
@@ -100,7 +101,7 @@ fn moves(task: Task) -> List<Move> {
     }
 
     for portion in take portions.find(task.piece, along, task.count, counts) {
-      surcharge = slant * portion.parts.cut.length() / side
+      surcharge = slant * portion.parts.cut.segment.length() / side
       guess = surcharge
         + estimate(portion.parts.left, portion.left_count)
         + estimate(portion.parts.right, task.count - portion.left_count)
@@ -129,7 +130,7 @@ fn serve(piece: Piece, thickness: F64) -> Draft {
 // Makes a move, and has `divide` finish each side.
 fn follow(task: Task, move: Move, divide: fn(Task) -> Draft?) -> Draft? {
   Portion { parts, left_count } = move.portion
-  grain = (parts.cut.to - parts.cut.from).normalize_or_zero()
+  grain = (parts.cut.segment.to - parts.cut.segment.from).normalize_or_zero()
   left = try divide(Task { piece: parts.left, count: left_count, grain })
   right = try divide(Task { piece: parts.right, count: task.count - left_count, grain })
   Draft {

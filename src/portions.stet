@@ -52,7 +52,7 @@ fn solve(
     excess = parts.left.area() - area
     if excess.abs() <= slack { return parts }
     if excess > 0.0 { low = level } else { high = level }
-    guess = level + excess / parts.cut.length()
+    guess = level + excess / parts.cut.segment.length()
     level = if step % 4 < 3 and low < guess < high { guess } else { (low + high) / 2.0 }
   }
 
