@@ -3,7 +3,12 @@
 
 pub type Spot = (F64, F64)
 pub data Stroke { from: Spot, to: Spot }
-pub data PrintedTier { outline: List<Stroke>, cuts: List<Stroke>, labels: List<Text> }
+pub data Disc { center: Spot, radius: F64 }
+
+// A cut's number, with the middle of its baseline, and the disc that it's printed on.
+pub data Label { text: Text, foot: Spot, font_size: F64, disc: Disc }
+
+pub data PrintedTier { outline: List<Stroke>, cuts: List<Stroke>, labels: List<Label> }
 
 // `has_core` says whether a circle of the given thickness fits, give or take a cell.
 pub data Patch { area: F64, has_core: Bool }
@@ -25,9 +30,25 @@ fn strokes(line: Str) -> List<Stroke> {
   found
 }
 
+fn attribute(line: Str, name: Str) -> F64 {
+  (_, some(rest)) = line.cut_text(" {name}=\"") else panic("the element has {name}")
+  rest.cut('"').0.to_float() else panic("{name} is a number")
+}
+
+fn label(circle: Str, text: Str) -> Label {
+  center = (attribute(circle, "cx"), attribute(circle, "cy"))
+  Label {
+    text: text.trim_suffix("</text>").cut_last('>').1 else panic("it's an element"),
+    foot: (attribute(text, "x"), attribute(text, "y")),
+    font_size: attribute(text, "font-size"),
+    disc: Disc { center, radius: attribute(circle, "r") },
+  }
+}
+
 pub fn read(svg: Str) -> List<PrintedTier> {
   var tiers = List<PrintedTier>()
-  for line in svg.lines() {
+  lines = svg.lines()
+  for at, line in lines {
     if line.contains(`class="tier"`) {
       tiers.push(PrintedTier { outline: [], cuts: [], labels: [] })
     }
@@ -36,15 +57,15 @@ pub fn read(svg: Str) -> List<PrintedTier> {
     edit tier = tiers[tiers.size - 1]
     if line.contains(`class="outline"`) { tier.outline.append(strokes(line)) }
     if line.contains(`class="cut"`) { tier.cuts.append(strokes(line)) }
-    if line.contains(`class="order"`) {
-      tier.labels.push(line.trim_suffix("</text>").cut_last('>').1 else panic("it's an element"))
-    }
+    if line.contains(`class="order"`) { tier.labels.push(label(lines[at - 1], line)) }
   }
 
   tiers
 }
 
-pub fn Stroke.length(self) -> F64 { (@to.0 - @from.0).hypot(@to.1 - @from.1) }
+pub fn distance(a: Spot, b: Spot) -> F64 { (a.0 - b.0).hypot(a.1 - b.1) }
+
+pub fn Stroke.length(self) -> F64 { distance(@from, @to) }
 
 fn Stroke.at(self, share: F64) -> Spot {
   (@from.0 + share * (@to.0 - @from.0), @from.1 + share * (@to.1 - @from.1))
@@ -101,14 +122,14 @@ fn walls(all: [Stroke]) -> List<Bool> {
 }
 
 // Marks each point that's within this distance of a stroke.
-fn margins(all: [Stroke], distance: F64) -> List<Bool> {
+fn margins(all: [Stroke], reach: F64) -> List<Bool> {
   var marks = List.filled(grid * grid, false)
   for stroke in all {
     box = span([stroke, Stroke { from: stroke.to, to: stroke.from }])
-    for y in max(0, whole(box.from.1 - distance))..min(grid, whole(box.to.1 + distance) + 1) {
-      for x in max(0, whole(box.from.0 - distance))..min(grid, whole(box.to.0 + distance) + 1) {
+    for y in max(0, whole(box.from.1 - reach))..min(grid, whole(box.to.1 + reach) + 1) {
+      for x in max(0, whole(box.from.0 - reach))..min(grid, whole(box.to.0 + reach) + 1) {
         at = y * grid + x
-        if not marks[at] { marks[at] = stroke.gap((F64(x), F64(y))) < distance }
+        if not marks[at] { marks[at] = stroke.gap((F64(x), F64(y))) < reach }
       }
     }
   }

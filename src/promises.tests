@@ -2,7 +2,7 @@
 import ./card
 import ./guide { Guide, Refusal }
 import ./order { Heart, Hundredths, Length, Numeral, Offset, Order, Outline, Round, Support, Tier }
-import ./paper { PrintedTier }
+import ./paper { Disc, PrintedTier }
 import ./slabs { MisplacedSupport }
 import ./template
 
@@ -34,10 +34,32 @@ fn check_servings(order: Order, tiers: [PrintedTier]) {
 
 // Each cut starts and ends at the cake's edge or at a cut with a lower number.
 fn check_order(tier: PrintedTier) {
-  expect tier.labels == List.filled_by(tier.cuts.size, at => "{at + 1}")
   for at, cut in tier.cuts {
     made = tier.outline + tier.cuts[..at]
     expect [cut.from, cut.to].all(end => made.any(stroke => stroke.gap(end) < 0.01))
+  }
+}
+
+// The numbers run from 1, and each sits on the cut that it names. No other cut runs under it, and
+// no other number covers it.
+fn check_numbers(tier: PrintedTier) {
+  expect tier.labels.map(label => label.text) == List.filled_by(tier.cuts.size, at => "{at + 1}")
+  for at, label in tier.labels {
+    Disc { center, radius } = label.disc
+    expect tier.cuts[at].gap(center) < 0.01
+    expect tier.cuts.count(cut => cut.gap(center) < radius) == 1
+    expect tier.labels[..at].all(other => {
+      paper.distance(other.disc.center, center) >= other.disc.radius + radius
+    })
+
+    // The digits are white, so they have to be on the disc. In Helvetica each is 0.56 of the font
+    // size wide, and 0.7 high.
+    half_width = 0.28 * label.font_size * F64(label.text.size)
+    for x in [label.foot.0 - half_width, label.foot.0 + half_width] {
+      for y in [label.foot.1, label.foot.1 - 0.7 * label.font_size] {
+        expect paper.distance((x, y), center) < radius
+      }
+    }
   }
 }
 
@@ -54,7 +76,7 @@ fn check_full_size(tier: Tier, printed: PrintedTier) {
 
 // The card's cuts are the template's, scaled down.
 fn check_card(large: PrintedTier, small: PrintedTier) {
-  expect small.labels == large.labels and small.cuts.size == large.cuts.size
+  expect small.cuts.size == large.cuts.size
   (big, little) = (paper.span(large.outline), paper.span(small.outline))
   scale = little.length() / big.length()
   for at, cut in large.cuts {
@@ -73,6 +95,8 @@ fn check(order: Order) {
   check_servings(order, tiers)
   for at, tier in tiers {
     check_order(tier)
+    check_numbers(tier)
+    check_numbers(panels[at])
     check_full_size(order.tiers[at], tier)
     check_card(tier, panels[at])
   }
