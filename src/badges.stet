@@ -2,32 +2,87 @@
 import ./geometry { Point, Segment }
 import ./piece { Piece }
 
+// A round badge. One that's beside its cut, and not on it, has a pointer whose tip is on the cut.
+pub data Badge { center: Point, tip: Point? = none }
+
 // Places along a cut to try, on each side of its middle.
 const steps = 9
 
-// Returns a spot on each cut, in order, for a round badge of this radius.
-pub fn place(top: Piece, cuts: [Segment], radius: F64) -> List<Point> {
-  var spots = List<Point>()
-  for at, cut in cuts {
-    middle = cut.from.mix(cut.to, 0.5)
-    reach = cut.length() / 2.0 + 4.0 * radius
-    other_cuts = (cuts[..at] + cuts[at + 1..]).filter(other => other.distance_to(middle) < reach)
-    other_spots = spots.filter(spot => (spot - middle).length() < reach)
+// The space that's kept around a badge, as a share of its radius.
+const padding = 0.05
 
-    // Room beyond twice the radius is no better, so of the roomy spots, the most central one wins.
-    best = candidates(cut).min_by(spot => {
-      var room = min(2.0 * radius, top.depth_at(spot))
-      for other in other_cuts { room = min(room, other.distance_to(spot)) }
-      for other in other_spots { room = min(room, (other - spot).length() - radius) }
-      (-room, (spot - middle).length())
-    })
+// What a badge has to keep off: the cuts, and the badges so far with their pointers.
+data Crowd { lines: List<Segment>, centers: List<Point>, radius: F64 }
 
-    spots.push(best else panic("there's a candidate"))
-  }
-
-  spots
+// Returns the radius of the largest badge that would fit here, up to twice the real one.
+fn Crowd.room_at(self, spot: Point) -> F64 {
+  var room = 2.0 * @radius
+  for line in @lines { room = min(room, line.distance_to(spot)) }
+  for center in @centers { room = min(room, (center - spot).length() - @radius) }
+  room
 }
 
-fn candidates(cut: Segment) -> List<Point> {
-  List.filled_by(2 * steps + 1, at => cut.from.mix(cut.to, F64(at + 1) / F64(2 * steps + 2)))
+fn Crowd.is_clear_at(self, spot: Point) -> Bool { @room_at(spot) >= (1.0 + padding) * @radius }
+
+// Returns the part of the crowd that matters to a badge within this distance of the cut's middle.
+// The cut itself is left out.
+fn Crowd.around(self, cut: Segment, distance: F64) -> Crowd {
+  (middle, reach) = (cut.middle(), distance + 4.0 * @radius)
+  Crowd {
+    lines: @lines.filter(line => line.distance_to(middle) < reach and line != cut),
+    centers: @centers.filter(center => (center - middle).length() < reach),
+    radius: @radius,
+  }
+}
+
+// It's none if the badge would hide the whole cut, or if the cut has no clear spot.
+fn on_cut(cut: Segment, top: Piece, crowd: Crowd) -> Badge? {
+  if cut.length() < 2.0 * (1.0 + padding) * crowd.radius { return none }
+  near = crowd.around(cut, cut.length() / 2.0)
+  spots =
+    List.filled_by(2 * steps + 1, at => cut.from.mix(cut.to, F64(at + 1) / F64(2 * steps + 2)))
+
+  // Room beyond twice the radius is no better, so of the roomy spots, the most central one wins.
+  center = try spots
+    .filter(spot => near.is_clear_at(spot))
+    .min_by(spot => (-min(near.room_at(spot), top.depth_at(spot)), (spot - cut.middle()).length()))
+  Badge { center }
+}
+
+// Returns spots on circles around the center, from two radii away and outward.
+fn circles(center: Point, radius: F64, count: Int) -> List<Point> {
+  List.filled_by(24 * count, at => {
+    center + geometry.heading(15.0 * F64(at % 24)).scale(radius * (2.0 + 0.25 * F64(at / 24)))
+  })
+}
+
+// Finds the nearest clear spot whose pointer crosses the fewest other cuts. If there's no clear
+// spot it looks further, which ends since there's room beyond the cake.
+fn beside_cut(cut: Segment, crowd: Crowd) -> Badge {
+  tip = cut.middle()
+  var circle_count = 5
+  loop {
+    spots = circles(tip, crowd.radius, circle_count)
+    near = crowd.around(cut, (spots[spots.size - 1] - tip).length())
+    best = spots
+      .filter(spot => near.is_clear_at(spot) and cut.distance_to(spot) > 1.5 * crowd.radius)
+      .min_by(spot => near.lines.count(line => line.crosses(Segment { from: spot, to: tip })))
+    if best is some(center) { return Badge { center, tip } }
+    circle_count += 1
+  }
+}
+
+// Returns a badge of this radius for each of a tier's cuts, in order.
+pub fn place(tops: [Piece], cuts: [Segment], radius: F64) -> List<Badge> {
+  var badges = List<Badge>(), crowd = Crowd { lines: copy cuts, centers: [], radius }
+  for cut in cuts {
+    top = tops.min_by(top => geometry.distance_to_ring(top.outer, cut.middle()))
+      else panic("a tier has a slab")
+    badge = on_cut(cut, top, crowd) else beside_cut(cut, crowd)
+    if badge.tip is some(tip) { crowd.lines.push(Segment { from: badge.center, to: tip }) }
+    crowd.centers.push(badge.center)
+    badges.push(badge)
+  }
+
+  badges
 }

@@ -1,8 +1,8 @@
 // Draws one tier with its numbered cuts. The template and the card both use this, so they can't
 // disagree. A page is measured in millimetres, and its y points down.
 import markup
-import ./badges
-import ./geometry { Bounds, Point, point }
+import ./badges { Badge }
+import ./geometry { Bounds, Point, Segment, point }
 import ./guide { Guide }
 import ./order { millimetres }
 import ./piece { Piece }
@@ -39,11 +39,20 @@ fn View.path(self, piece: Piece) -> Text {
   rings.map(ring => "M{ring.map(corner => @coordinates(corner)).join(" ")}Z").join("")
 }
 
-fn badge(view: View, spot: Point, label: Text) -> Html {
-  (x, y) = (view.place(spot).x, view.place(spot).y)
+// A pointer is a solid wedge, so that nobody takes it for a line to cut.
+fn pointer(view: View, badge: Badge) -> Html {
+  tip = badge.tip else return ""
+  toward = (tip - badge.center).normalize_or_zero()
+  side = point(-toward.y, toward.x).scale(0.6 * view.badge_radius / view.scale)
+  wedge = Piece { outer: [tip, badge.center + side, badge.center - side] }
+  "<path class=\"pointer\" d=\"{view.path(wedge)}\" fill=\"{accent}\"/>\n"
+}
+
+fn numbered(view: View, badge: Badge, label: Text) -> Html {
+  (x, y) = (view.place(badge.center).x, view.place(badge.center).y)
   size = view.badge_radius * min(1.25, 2.7 / F64(label.size))
   """
-    <circle cx="{number(x)}" cy="{number(y)}" r="{number(view.badge_radius)}" fill="{accent}"/>
+    {pointer(view, badge)}<circle cx="{number(x)}" cy="{number(y)}" r="{number(view.badge_radius)}" fill="{accent}"/>
     <text class="order" x="{number(x)}" y="{number(y + 0.36 * size)}" font-size="{number(size)}" fill="white">{label}</text>
 
     """
@@ -66,22 +75,23 @@ fn support_marks(guide: Guide, tier: Int, view: View) -> List<Html> {
 }
 
 pub fn draw(guide: Guide, tier: Int, view: View) -> Html {
-  var fills = List<Html>(), lines = List<Html>(), numbers = List<Html>()
+  var fills = List<Html>(), lines = List<Html>(), tops = List<Piece>(), cuts = List<Segment>()
   for division in guide.tier(tier) {
     for at, serving in division.layout.servings {
       fills.push("<path d=\"{view.path(serving)}\" fill=\"{tints[at % tints.size]}\"/>\n")
     }
 
     lines.push("<path class=\"outline\" d=\"{view.path(division.slab.top)}\"/>\n")
-    cuts = division.layout.cuts.map(cut => cut.segment)
-    spots = badges.place(division.slab.top, cuts, view.badge_radius / view.scale)
-    for at, cut in cuts {
-      ends = "M{view.coordinates(cut.from)} {view.coordinates(cut.to)}"
+    tops.push(division.slab.top)
+    for cut in division.layout.cuts {
+      ends = "M{view.coordinates(cut.segment.from)} {view.coordinates(cut.segment.to)}"
       lines.push("<path class=\"cut\" d=\"{ends}\" stroke=\"{accent}\"/>\n")
-      numbers.push(badge(view, spots[at], "{numbers.size + 1}"))
+      cuts.push(cut.segment)
     }
   }
 
+  placed = badges.place(tops, cuts, view.badge_radius / view.scale)
+  numbers = List.filled_by(placed.size, at => numbered(view, placed[at], "{at + 1}"))
   line_width = number(0.16 * view.badge_radius)
   """
     <g class="tier" fill-rule="evenodd" text-anchor="middle" font-weight="bold">

@@ -19,6 +19,8 @@ pub fn heading(degrees: F64) -> Point {
 
 pub fn Segment.length(self) -> F64 { (@to - @from).length() }
 
+pub fn Segment.middle(self) -> Point { @from.mix(@to, 0.5) }
+
 pub fn Segment.nearest_to(self, target: Point) -> Point {
   span = @to - @from
   reach = (target - @from).dot(span)

@@ -5,8 +5,9 @@ pub type Spot = (F64, F64)
 pub data Stroke { from: Spot, to: Spot }
 pub data Disc { center: Spot, radius: F64 }
 
-// A cut's number, with the middle of its baseline, and the disc that it's printed on.
-pub data Label { text: Text, foot: Spot, font_size: F64, disc: Disc }
+// A cut's number, with the middle of its baseline, and the disc that it's printed on. It marks
+// the disc's center, or the tip of the disc's pointer if there is one.
+pub data Label { text: Text, foot: Spot, font_size: F64, disc: Disc, marks: Spot }
 
 pub data PrintedTier { outline: List<Stroke>, cuts: List<Stroke>, labels: List<Label> }
 
@@ -35,13 +36,23 @@ fn attribute(line: Str, name: Str) -> F64 {
   rest.cut('"').0.to_float() else panic("{name} is a number")
 }
 
-fn label(circle: Str, text: Str) -> Label {
+// A pointer is a triangle whose base runs through the disc's center.
+fn tip_of(pointer: Str, center: Spot) -> Spot {
+  [left, base, _] = strokes(pointer) else panic("a pointer is a triangle")
+  if base.gap(center) > 0.01 { panic("a pointer comes out of its disc") }
+  left.from
+}
+
+// Reads the label whose text is on the last of these lines.
+fn label(lines: [Str]) -> Label {
+  [.., before, circle, text] = lines else panic("a label follows the cuts")
   center = (attribute(circle, "cx"), attribute(circle, "cy"))
   Label {
     text: text.trim_suffix("</text>").cut_last('>').1 else panic("it's an element"),
     foot: (attribute(text, "x"), attribute(text, "y")),
     font_size: attribute(text, "font-size"),
     disc: Disc { center, radius: attribute(circle, "r") },
+    marks: if before.contains(`class="pointer"`) { tip_of(before, center) } else { center },
   }
 }
 
@@ -57,7 +68,7 @@ pub fn read(svg: Str) -> List<PrintedTier> {
     edit tier = tiers[tiers.size - 1]
     if line.contains(`class="outline"`) { tier.outline.append(strokes(line)) }
     if line.contains(`class="cut"`) { tier.cuts.append(strokes(line)) }
-    if line.contains(`class="order"`) { tier.labels.push(label(lines[at - 1], line)) }
+    if line.contains(`class="order"`) { tier.labels.push(label(lines[..at + 1])) }
   }
 
   tiers

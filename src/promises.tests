@@ -40,14 +40,16 @@ fn check_order(tier: PrintedTier) {
   }
 }
 
-// The numbers run from 1, and each sits on the cut that it names. No other cut runs under it, and
-// no other number covers it.
+// The numbers run from 1, and each sits on the cut that it names, or points at it from close by. It
+// doesn't hide the whole of that cut, no other cut runs under it, and no other number covers it.
 fn check_numbers(tier: PrintedTier) {
   expect tier.labels.map(label => label.text) == List.filled_by(tier.cuts.size, at => "{at + 1}")
   for at, label in tier.labels {
     Disc { center, radius } = label.disc
-    expect tier.cuts[at].gap(center) < 0.01
-    expect tier.cuts.count(cut => cut.gap(center) < radius) == 1
+    named = tier.cuts[at]
+    expect named.gap(label.marks) < 0.01 and paper.distance(label.marks, center) < 4.0 * radius
+    expect [named.from, named.to].any(end => paper.distance(end, center) > radius)
+    expect tier.cuts.all(cut => cut == named or cut.gap(center) > radius)
     expect tier.labels[..at].all(other => {
       paper.distance(other.disc.center, center) >= other.disc.radius + radius
     })
@@ -161,4 +163,10 @@ test "a support by the edge doesn't cut a corner off its serving" {
   seven = Sketch { shape: 7, length: 15.63, width: none, height: 5, supports: [(3, 0)] }
   one = Sketch { shape: 1, length: 15, width: none, height: 5, supports: [] }
   check(Order { guests: 15, tiers: [seven.tier(), one.tier()], tolerance_percent: 25 })
+}
+
+test "a very short cut isn't hidden by its number" {
+  // The third cut is the 3 mm between the second cut and the heart's notch.
+  heart = Tier { outline: outline(10, 40.3, 13.5), height: 11 }
+  check(Order { guests: 13, tiers: [heart] })
 }
