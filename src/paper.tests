@@ -9,27 +9,38 @@ pub data Disc { center: Spot, radius: F64 }
 // the disc's center, or the tip of the disc's pointer if there is one.
 pub data Label { text: Text, foot: Spot, font_size: F64, disc: Disc, marks: Spot }
 
-pub data PrintedTier { outline: List<Stroke>, cuts: List<Stroke>, labels: List<Label> }
+// A colored shape. Its first ring is its outside, and any others are holes.
+pub data Tint { rings: List<List<Spot>> }
 
-// `has_core` says whether a circle of the given thickness fits, give or take a cell.
-pub data Patch { area: F64, has_core: Bool }
+pub data PrintedTier {
+  outline: List<Stroke> = [],
+  cuts: List<Stroke> = [],
+  labels: List<Label> = [],
+  tints: List<Tint> = [],
+}
+
+// `core` is the center of a circle of the given thickness that fits, give or take a cell.
+pub data Patch { area: F64, core: Spot? }
 
 fn spot(text: Str) -> Spot {
   (x, some(y)) = text.cut(',') else panic("a spot has a comma")
   (x.to_float() else panic("x is a number"), y.to_float() else panic("y is a number"))
 }
 
-fn strokes(line: Str) -> List<Stroke> {
+// Returns the corners of each part of a path. A closed part ends with its first corner again.
+fn parts(line: Str) -> List<List<Spot>> {
   (_, some(rest)) = line.cut_text(` d="M`) else panic("a path has data")
-  var found = List<Stroke>()
-  for part in rest.cut('"').0.split('M') {
-    var spots = part.trim_suffix("Z").words().map(word => spot(word))
-    if part.ends_with("Z") { spots.push(spots[0]) }
-    for at in 1..spots.size { found.push(Stroke { from: spots[at - 1], to: spots[at] }) }
-  }
-
-  found
+  rest.cut('"').0.split('M').map(part => {
+    spots = part.trim_suffix("Z").words().map(word => spot(word))
+    if part.ends_with("Z") { spots + [spots[0]] } else { spots }
+  })
 }
+
+pub fn joining(spots: [Spot]) -> List<Stroke> {
+  List.filled_by(spots.size - 1, at => Stroke { from: spots[at], to: spots[at + 1] })
+}
+
+fn strokes(line: Str) -> List<Stroke> { parts(line).flat_map(part => joining(part)) }
 
 fn attribute(line: Str, name: Str) -> F64 {
   (_, some(rest)) = line.cut_text(" {name}=\"") else panic("the element has {name}")
@@ -60,12 +71,10 @@ pub fn read(svg: Str) -> List<PrintedTier> {
   var tiers = List<PrintedTier>()
   lines = svg.lines()
   for at, line in lines {
-    if line.contains(`class="tier"`) {
-      tiers.push(PrintedTier { outline: [], cuts: [], labels: [] })
-    }
-
+    if line.contains(`class="tier"`) { tiers.push(PrintedTier {}) }
     if tiers.is_empty() { continue }
     edit tier = tiers[tiers.size - 1]
+    if line.starts_with("<path d=") { tier.tints.push(Tint { rings: parts(line) }) }
     if line.contains(`class="outline"`) { tier.outline.append(strokes(line)) }
     if line.contains(`class="cut"`) { tier.cuts.append(strokes(line)) }
     if line.contains(`class="order"`) { tier.labels.push(label(lines[..at + 1])) }
@@ -78,15 +87,16 @@ pub fn distance(a: Spot, b: Spot) -> F64 { (a.0 - b.0).hypot(a.1 - b.1) }
 
 pub fn Stroke.length(self) -> F64 { distance(@from, @to) }
 
-fn Stroke.at(self, share: F64) -> Spot {
+pub fn Stroke.at(self, share: F64) -> Spot {
   (@from.0 + share * (@to.0 - @from.0), @from.1 + share * (@to.1 - @from.1))
 }
 
-pub fn Stroke.gap(self, to: Spot) -> F64 {
+pub fn Stroke.nearest(self, to: Spot) -> Spot {
   along = (to.0 - @from.0) * (@to.0 - @from.0) + (to.1 - @from.1) * (@to.1 - @from.1)
-  nearest = @at((along / max(@length().powi(2), 1e-12)).clamp(0.0, 1.0))
-  (nearest.0 - to.0).hypot(nearest.1 - to.1)
+  @at((along / max(@length().powi(2), 1e-12)).clamp(0.0, 1.0))
 }
+
+pub fn Stroke.gap(self, to: Spot) -> F64 { distance(@nearest(to), to) }
 
 // Returns the corners of the box around the strokes.
 pub fn span(all: [Stroke]) -> Stroke {
@@ -104,6 +114,22 @@ fn Stroke.x_at(self, y: F64) -> F64? {
   if (@from.1 > y) == (@to.1 > y) { none } else { @at((y - @from.1) / (@to.1 - @from.1)).0 }
 }
 
+// The strokes have to form closed rings.
+pub fn surround(all: [Stroke], inner: Spot) -> Bool {
+  all.count(stroke => stroke.x_at(inner.1) is some(x) and x < inner.0) % 2 == 1
+}
+
+// The area's sign says which way the ring runs.
+pub fn signed_area(ring: [Spot]) -> F64 {
+  joining(ring).sum(side => (side.from.0 + side.to.0) * (side.to.1 - side.from.1) / 2.0)
+}
+
+pub fn Tint.area(self) -> F64 {
+  signed_area(@rings[0]).abs() - @rings[1..].sum(hole => signed_area(hole).abs())
+}
+
+pub fn Tint.edges(self) -> List<Stroke> { @rings.flat_map(ring => joining(ring)) }
+
 fn Stroke.moved(self, move: fn(Spot) -> Spot) -> Stroke {
   Stroke { from: move(@from), to: move(@to) }
 }
@@ -118,6 +144,12 @@ fn onto_grid(end: Spot, middle: Spot, cell: F64) -> Spot {
   (x, y) = ((end.0 - middle.0) / cell, (end.1 - middle.1) / cell)
   (cos, sin) = (F64(0.37).cos(), F64(0.37).sin())
   (x * cos - y * sin + F64(grid) / 2.0 + 0.31, x * sin + y * cos + F64(grid) / 2.0 + 0.17)
+}
+
+fn off_grid(x: Int, y: Int, middle: Spot, cell: F64) -> Spot {
+  (across, down) = (F64(x) - F64(grid) / 2.0 - 0.31, F64(y) - F64(grid) / 2.0 - 0.17)
+  (cos, sin) = (F64(0.37).cos(), F64(0.37).sin())
+  (middle.0 + cell * (across * cos + down * sin), middle.1 + cell * (down * cos - across * sin))
 }
 
 // Marks each point that a stroke parts from the next one to its right.
@@ -170,11 +202,11 @@ pub fn PrintedTier.patches(self, thickness: F64) -> List<Patch> {
   for start in 0..grid * grid {
     if is_seen[start] { continue }
     is_seen[start] = true
-    var patch = Patch { area: 0.0, has_core: false }, waiting: List<Int> = [start]
+    var patch = Patch { area: 0.0, core: none }, waiting: List<Int> = [start]
     while waiting.pop() is some(at) {
       patch.area += cell * cell
-      if not is_shallow[at] { patch.has_core = true }
       (x, y) = (at % grid, at / grid)
+      if not is_shallow[at] and patch.core is none { patch.core = off_grid(x, y, box.at(0.5), cell) }
       for (is_open, next) in [
         (x + 1 < grid and not beside[at], at + 1),
         (x > 0 and not beside[at - 1], at - 1),
@@ -188,11 +220,7 @@ pub fn PrintedTier.patches(self, thickness: F64) -> List<Patch> {
       }
     }
 
-    edges_to_left = outline.count(stroke => {
-      stroke.x_at(F64(start / grid)) is some(x) and x < F64(start % grid)
-    })
-
-    if edges_to_left % 2 == 1 { found.push(patch) }
+    if surround(outline, (F64(start % grid), F64(start / grid))) { found.push(patch) }
   }
 
   found

@@ -2,34 +2,59 @@
 import ./card
 import ./guide { Guide, Refusal }
 import ./order { Heart, Hundredths, Length, Numeral, Offset, Order, Outline, Round, Support, Tier }
-import ./paper { Disc, PrintedTier }
+import ./paper { Disc, PrintedTier, Spot }
 import ./slabs { MisplacedSupport }
 import ./template
 
 // The grid measures an area to about half a percent, so a ratio of two may be off by this much.
 const grid_error = 0.01
 
+// The page's numbers are rounded to a thousandth of a millimetre, which moves a ratio by less.
+const print_error = 0.000_2
+
 // The grid cuts a few cells off a sharp tip. A patch under this share of a serving is such a crumb.
 const crumb = 0.005
 
 fn in_millimetres(length: Length) -> F64 { F64(length.units) / 10.0 }
 
-fn check_servings(order: Order, tiers: [PrintedTier]) {
-  var portions = List<(F64, Bool)>()
-  for at, tier in tiers {
-    for patch in tier.patches(in_millimetres(order.min_thickness)) {
-      portions.push((patch.area * in_millimetres(order.tiers[at].height), patch.has_core))
-    }
+// The colored shapes are the pieces that the cuts leave: each has its edges along the printed
+// lines, and holds just one piece. So they can be measured in place of the grid's rough patches.
+fn check_tints(tier: PrintedTier, cores: [Spot]) {
+  expect tier.tints.size == cores.size
+  lines = tier.cuts + tier.outline
+  var unclaimed = copy cores
+  for tint in tier.tints {
+    edges = tint.edges()
+    expect edges.all(edge => lines.any(line => line.gap(edge.from) + line.gap(edge.to) < 0.01))
+    expect cores.count(core => paper.surround(edges, core)) == 1
+    unclaimed.retain(core => not paper.surround(edges, core))
   }
 
-  fair_share = portions.sum(portion => portion.0) / F64(order.guests)
-  servings = portions.filter(portion => portion.0 > crumb * fair_share)
-  expect servings.size == order.guests
-  expect servings.all(serving => serving.1)
+  expect unclaimed.is_empty()
+}
 
-  volumes = servings.map(serving => serving.0).sorted_by(volume => volume)
+fn spread(volumes: [F64]) -> F64 {
+  sorted = volumes.sorted_by(volume => volume)
+  sorted[sorted.size - 1] / sorted[0] - 1.0
+}
+
+fn check_servings(order: Order, tiers: [PrintedTier]) {
+  var flooded = List<F64>(), measured = List<F64>()
+  for at, tier in tiers {
+    height = in_millimetres(order.tiers[at].height)
+    patches = tier.patches(in_millimetres(order.min_thickness))
+    fair_share = patches.sum(patch => patch.area) / F64(tier.tints.size)
+    servings = patches.filter(patch => patch.area > crumb * fair_share)
+    expect servings.all(serving => serving.core is not none)
+    check_tints(tier, servings.filter_map(serving => serving.core))
+    flooded.append(servings.map(serving => serving.area * height))
+    measured.append(tier.tints.map(tint => tint.area() * height))
+  }
+
   tolerance = F64(order.tolerance_percent.units) / 1000.0
-  expect volumes[volumes.size - 1] / volumes[0] <= 1.0 + tolerance + grid_error
+  expect flooded.size == order.guests
+  expect spread(flooded) <= tolerance + grid_error
+  expect spread(measured) <= tolerance + print_error
 }
 
 // Each cut starts and ends at the cake's edge or at a cut with a lower number.
