@@ -28,6 +28,8 @@
 - A serving can be lifted if a circle of `min_thickness` fits in it, and it has no narrower neck with
   more than a tenth of the serving on each side. A pointed tip is allowed, but nothing larger than a
   crumb (0.3% of the serving) may hang by less than a tenth of `min_thickness`.
+- A neck may run through holes, in a straight line or not. Its width is that of its walls, added up.
+  A serving that's riddled with supports, with over 10,000 such paths, counts as too thin.
 - Each cut goes from edge to edge of one piece, across any holes, at a multiple of 15°. Level and
   upright cuts are preferred, so a round cake is usually cut in rows and not in wedges.
 - If a tier's share is too thin, other tiers take more servings, as far as the tolerance allows.

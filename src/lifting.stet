@@ -3,6 +3,7 @@
 import ./geometry { Bounds, Point, point }
 import ./knife { Line }
 import ./piece { Piece }
+import ./walls
 
 // A narrow place counts as a neck if more than this share of the serving hangs on each side of it.
 // Less than that is a tip or a corner.
@@ -75,7 +76,7 @@ fn is_pinched(ring: [Point], thickness: F64, tip: F64) -> Bool {
   false
 }
 
-// Looks for a neck that's made of the walls on two sides of a hole.
+// Looks for a straight neck that's made of the walls on two sides of a hole.
 fn is_perforated(piece: Piece, thickness: F64) -> Bool {
   if piece.holes.is_empty() { return false }
   tip = tip_share * piece.area()
@@ -132,4 +133,6 @@ pub fn can_lift(piece: Piece, thickness: F64) -> Bool {
     and not hangs_by_thread(piece, thread_share * thickness)
     and find_core(piece, thickness) is not none
     and not is_perforated(piece, thickness)
+    and not walls.can_tear(piece, thickness, tip_share * piece.area())
+    and not walls.can_tear(piece, thread_share * thickness, crumb_share * piece.area())
 }

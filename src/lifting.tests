@@ -1,3 +1,6 @@
+import random
+import ./breaks
+import ./paper { Tint }
 import ./samples { block, frame, horseshoe, rectangle, ring }
 
 // Two 40 mm squares, joined by a bar of this width.
@@ -51,4 +54,71 @@ test "a corner can't hang by a thread, though one thin wall does no harm" {
   by_side = ring([(1, 30), (9, 22), (17, 30), (9, 38)])
   expect not can_lift(Piece { ..block(60, 60), holes: [in_corner] }, 20.0)
   expect can_lift(Piece { ..block(60, 60), holes: [by_side] }, 20.0)
+}
+
+test "a neck may bend at a hole" {
+  // The corner is 15% of the piece, and hangs by two walls of 9 mm that are square to each other.
+  piece = Piece { ..block(60, 60), holes: [ring([(9, 24), (24, 9), (30, 24), (24, 30)])] }
+  expect not can_lift(piece, 18.5) and can_lift(piece, 17.5)
+}
+
+test "a neck may zigzag from hole to hole" {
+  holes = [rectangle(40, 4, 10, 14), rectangle(54, 18, 10, 14), rectangle(40, 32, 10, 14)]
+  piece = Piece { ..block(100, 50), holes }
+  expect not can_lift(piece, 16.5) and can_lift(piece, 15.5)
+}
+
+test "the cake among a ring of holes can fall out" {
+  // Four slots frame 15% of the piece, and leave a wall of 4 mm at each corner.
+  holes = [
+    rectangle(30, 28, 38, 2),
+    rectangle(72, 28, 2, 38),
+    rectangle(36, 70, 38, 2),
+    rectangle(30, 34, 2, 38),
+  ]
+
+  piece = Piece { ..block(104, 100), holes }
+  expect not can_lift(piece, 16.5) and can_lift(piece, 15.5)
+}
+
+test "a piece that's riddled with holes is rejected without trying every way through them" {
+  holes = List.filled_by(36, at => rectangle(100 + 3 * (at % 6), 100 + 3 * (at / 6), 2, 2))
+  expect not walls.can_tear(Piece { ..block(200, 200), holes: holes.first_items(4) }, 20.0, 4000.0)
+  expect walls.can_tear(Piece { ..block(200, 200), holes }, 20.0, 4000.0)
+}
+
+fn as_printed(piece: Piece) -> Tint {
+  rings = [piece.outer] + piece.holes
+  Tint { rings: rings.map(ring => (ring + [ring[0]]).map(corner => (corner.x, corner.y))) }
+}
+
+// Returns a block with up to five round holes, and then cuts it twice, which makes notches of some.
+fn pierced_piece(edit rng: random.Rng) -> Piece {
+  (width, length) = (rng.between(25, 80), rng.between(25, 80))
+  var piece = block(width, length)
+  for _ in 0..rng.between(1, 5) {
+    center = point(rng.float() * F64(width), rng.float() * F64(length))
+    radius = 1.0 + 12.0 * rng.float()
+    if piece.depth_at(center) <= radius { continue }
+    piece.holes.push(
+      List.filled_by(16, at => center + geometry.heading(22.5 * F64(at)).scale(radius))
+    )
+  }
+
+  for _ in 0..2 {
+    spot = point(rng.float() * F64(width), rng.float() * F64(length))
+    parts =
+      knife.split(piece, Line.through(spot, geometry.heading(360.0 * rng.float())), 0) else continue
+    piece = if parts.left.area() > parts.right.area() { parts.left } else { parts.right }
+  }
+
+  piece
+}
+
+test "a piece that can be lifted has no neck or thread in the model" (seed: u64) {
+  var rng = random.new(seed)
+  for _ in 0..10 {
+    piece = pierced_piece(edit rng)
+    expect not (can_lift(piece, 20.0) and breaks.would_break(as_printed(piece), 20.0))
+  }
 }

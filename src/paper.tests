@@ -134,7 +134,7 @@ fn Stroke.moved(self, move: fn(Spot) -> Spot) -> Stroke {
   Stroke { from: move(@from), to: move(@to) }
 }
 
-fn whole(x: F64) -> Int { x.floor().to_int() else panic("the page is finite") }
+pub fn whole(x: F64) -> Int { x.floor().to_int() else panic("the page is finite") }
 
 // The grid has a point at each whole x and y.
 const grid = 600
@@ -206,7 +206,10 @@ pub fn PrintedTier.patches(self, thickness: F64) -> List<Patch> {
     while waiting.pop() is some(at) {
       patch.area += cell * cell
       (x, y) = (at % grid, at / grid)
-      if not is_shallow[at] and patch.core is none { patch.core = off_grid(x, y, box.at(0.5), cell) }
+      if not is_shallow[at] and patch.core is none {
+        patch.core = off_grid(x, y, box.at(0.5), cell)
+      }
+
       for (is_open, next) in [
         (x + 1 < grid and not beside[at], at + 1),
         (x > 0 and not beside[at - 1], at - 1),

@@ -1,4 +1,5 @@
 // Follows printed guides as a customer would, and checks the rules in NOTES.md on what that gives.
+import ./breaks
 import ./card
 import ./guide { Guide, Refusal }
 import ./order { Heart, Hundredths, Length, Numeral, Offset, Order, Outline, Round, Support, Tier }
@@ -39,14 +40,16 @@ fn spread(volumes: [F64]) -> F64 {
 }
 
 fn check_servings(order: Order, tiers: [PrintedTier]) {
+  thickness = in_millimetres(order.min_thickness)
   var flooded = List<F64>(), measured = List<F64>()
   for at, tier in tiers {
     height = in_millimetres(order.tiers[at].height)
-    patches = tier.patches(in_millimetres(order.min_thickness))
+    patches = tier.patches(thickness)
     fair_share = patches.sum(patch => patch.area) / F64(tier.tints.size)
     servings = patches.filter(patch => patch.area > crumb * fair_share)
     expect servings.all(serving => serving.core is not none)
     check_tints(tier, servings.filter_map(serving => serving.core))
+    expect not tier.tints.any(tint => breaks.would_break(tint, thickness))
     flooded.append(servings.map(serving => serving.area * height))
     measured.append(tier.tints.map(tint => tint.area() * height))
   }
@@ -194,4 +197,9 @@ test "a very short cut isn't hidden by its number" {
   // The third cut is the 3 mm between the second cut and the heart's notch.
   heart = Tier { outline: outline(10, 40.3, 13.5), height: 11 }
   check(Order { guests: 13, tiers: [heart] })
+}
+
+test "a support doesn't leave a bent neck in its serving" {
+  zero = Sketch { shape: 0, length: 19.65, width: none, height: 5, supports: [(6, -5)] }
+  check(Order { guests: 17, tiers: [zero.tier()] })
 }
