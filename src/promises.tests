@@ -1,10 +1,10 @@
 // Follows printed guides as a customer would, and checks the rules in NOTES.md on what that gives.
 import ./breaks
 import ./card
-import ./guide { Guide, Refusal }
-import ./order { Heart, Hundredths, Length, Numeral, Offset, Order, Outline, Round, Support, Tier }
+import ./guide { Guide }
+import ./order { Length, Offset, Order, Support, Tier }
 import ./paper { Disc, PrintedTier, Spot }
-import ./slabs { MisplacedSupport }
+import ./samples { Shape, outline }
 import ./template
 
 // The grid measures an area to about half a percent, so a ratio of two may be off by this much.
@@ -16,7 +16,7 @@ const print_error = 0.000_2
 // The grid cuts a few cells off a sharp tip. A patch under this share of a serving is such a crumb.
 const crumb = 0.005
 
-fn in_millimetres(length: Length) -> F64 { F64(length.units) / 10.0 }
+pub fn in_millimetres(length: Length) -> F64 { F64(length.units) / 10.0 }
 
 // The colored shapes are the pieces that the cuts leave: each has its edges along the printed
 // lines, and holds just one piece. So they can be measured in place of the grid's rough patches.
@@ -117,7 +117,7 @@ fn check_card(large: PrintedTier, small: PrintedTier) {
   }
 }
 
-fn check(order: Order) {
+pub fn check(order: Order) {
   guide = Guide(order)
   tiers = paper.read(template.draw(guide, :pt))
   panels = paper.read(card.draw(guide, :pt))
@@ -129,17 +129,6 @@ fn check(order: Order) {
     check_numbers(panels[at])
     check_full_size(order.tiers[at], tier)
     check_card(tier, panels[at])
-  }
-}
-
-type Shape = Int where 0 <= it <= 12
-
-fn outline(shape: Shape, length: Length, width: Length?) -> Outline {
-  match shape {
-    10 => :heart(Heart { length, width })
-    11 => :round(Round { diameter: length })
-    12 => :numeral(Numeral { digits: "50", length, width })
-    digit => :numeral(Numeral { digits: "{digit}", length, width })
   }
 }
 
@@ -157,40 +146,17 @@ const heart_json: [u8] = embed "../examples/heart.json"
 const fifteen_json: [u8] = embed "../examples/fifteen.json"
 const wedding_json: [u8] = embed "../examples/wedding.json"
 
-type Across = Hundredths where 15 <= it <= 40
-type Height = Hundredths where 5 <= it <= 10
-type Place = Int where -8 <= it <= 8
-type Places = List<(Place, Place)> where it.size <= 3
-type Party = Int where 1 <= it <= 24
-data Sketch { shape: Shape, length: Across, width: Across?, height: Height, supports: Places }
-
-// Keeps those of the sketch's supports that stand in the cake.
-fn Sketch.tier(self) -> Tier {
-  var tier = Tier { outline: outline(@shape, @length, @width), height: @height }
-  for (x, y) in @supports {
-    tier.supports.push(Support {
-      x: Hundredths.units(x * 100),
-      y: Hundredths.units(y * 100),
-      diameter: 1.2,
-    })
-
-    _ = slabs.of(Order { guests: 1, tiers: [tier] }) catch _ { _ = tier.supports.pop() }
+fn with_dowel(shape: Shape, length: Length, x: Offset, y: Offset) -> Tier {
+  Tier {
+    outline: outline(shape, length, none),
+    height: 5,
+    supports: [Support { x, y, diameter: 1.2 }],
   }
-
-  tier
-}
-
-test "any guide that's made keeps its promises" (top: Sketch, bottom: Sketch?, guests: Party) {
-  set_time_limit(120s)
-  var tiers: List<Tier> = [top.tier()]
-  if bottom is some(sketch) { tiers.push(sketch.tier()) }
-  check(Order { guests, tiers, tolerance_percent: 25 }) catch Refusal(_) {}
 }
 
 test "a support by the edge doesn't cut a corner off its serving" {
-  seven = Sketch { shape: 7, length: 15.63, width: none, height: 5, supports: [(3, 0)] }
-  one = Sketch { shape: 1, length: 15, width: none, height: 5, supports: [] }
-  check(Order { guests: 15, tiers: [seven.tier(), one.tier()], tolerance_percent: 25 })
+  one = Tier { outline: outline(1, 15, none), height: 5 }
+  check(Order { guests: 15, tiers: [with_dowel(7, 15.63, 3, 0), one], tolerance_percent: 25 })
 }
 
 test "a very short cut isn't hidden by its number" {
@@ -200,6 +166,5 @@ test "a very short cut isn't hidden by its number" {
 }
 
 test "a support doesn't leave a bent neck in its serving" {
-  zero = Sketch { shape: 0, length: 19.65, width: none, height: 5, supports: [(6, -5)] }
-  check(Order { guests: 17, tiers: [zero.tier()] })
+  check(Order { guests: 17, tiers: [with_dowel(0, 19.65, 6, -5)] })
 }

@@ -1,6 +1,6 @@
 // Simple pieces and tiers, whose measurements can be worked out by hand.
 import ./geometry { Point, point }
-import ./order { Digits, Length, Numeral, Round, Tier }
+import ./order { Digits, Heart, Length, Numeral, Outline, Round, Tier }
 import ./piece { Piece }
 
 pub fn ring(corners: [(Int, Int)]) -> List<Point> { corners.map(((x, y)) => point(F64(x), F64(y))) }
@@ -29,4 +29,17 @@ pub fn round_tier(diameter: Length, height: Length) -> Tier {
 
 pub fn numeral_tier(digits: Digits, length: Length) -> Tier {
   Tier { outline: :numeral(Numeral { digits, length, width: none }), height: 7 }
+}
+
+// The first ten are the digits.
+pub type Shape = Int where 0 <= it <= 13
+
+pub fn outline(shape: Shape, length: Length, width: Length?) -> Outline {
+  match shape {
+    10 => :heart(Heart { length, width })
+    11 => :round(Round { diameter: length })
+    12 => :numeral(Numeral { digits: "50", length, width })
+    13 => :numeral(Numeral { digits: "148", length, width })
+    digit => :numeral(Numeral { digits: "{digit}", length, width })
+  }
 }

@@ -1,0 +1,154 @@
+// Draws orders at random. Each has to give a guide that keeps its promises, or be refused for a
+// reason that holds up when it's worked out again here.
+import math { pi }
+import ./guide { Refusal }
+import ./order { Hundredths, Order, Outline, Support, Tier, Tolerance }
+import ./promises { in_millimetres }
+import ./samples { Shape, outline }
+import ./slabs { MisplacedSupport }
+
+// A sharing needs this much to spare, as NOTES.md says.
+const spare = 0.000_1
+
+// Whether the guests can be shared out with no serving more than `ratio` times another. The
+// smallest serving is some slab's volume over a whole number, so this tries each of those.
+fn can_share(volumes: [F64], guests: Int, ratio: F64) -> Bool {
+  for volume in volumes {
+    for count in 1..=guests {
+      smallest = volume / F64(count)
+      fewest = volumes.map(each => (each / smallest / ratio - 1e-9).ceil())
+      most = volumes.map(each => (each / smallest + 1e-9).floor())
+      if fewest.sum() <= F64(guests) <= most.sum()
+          and List.filled_by(volumes.size, at => fewest[at] <= most[at]).all(fits => fits) {
+        return true
+      }
+    }
+  }
+
+  false
+}
+
+// Returns the least tolerance, in whole tenths of a percent, at which the guests can be shared out.
+fn least_tolerance(volumes: [F64], guests: Int) -> Int {
+  var low = 0, high = 1_000_000_000
+  while low + 1 < high {
+    middle = (low + high) / 2
+    if can_share(volumes, guests, (1.0 + F64(middle) / 1000.0) / (1.0 + spare)) {
+      high = middle
+    } else {
+      low = middle
+    }
+  }
+
+  high
+}
+
+// Returns about how wide the cake is where it's narrow. A digit is about 0.7 as wide as it's long.
+fn stroke_width(shape: Outline) -> F64 {
+  match shape {
+    :round(round) => in_millimetres(round.diameter) / 2.0
+    :heart(heart) => in_millimetres(min(heart.length, heart.width else heart.length)) / 2.0
+    :numeral(numeral) => {
+      by_width = numeral.width.map(width => in_millimetres(width) / 0.7) else F64.infinity()
+      min(in_millimetres(numeral.length), by_width) / 5.0
+    }
+  }
+}
+
+fn has_room_for_supports(tier: Tier) -> Bool {
+  _ = slabs.of(Order { guests: 1, tiers: [tier] }) catch MisplacedSupport(_) { return false }
+  true
+}
+
+// Whether this is an ordinary tier, which the search has no excuse to refuse. With no supports and
+// a thickness of 2 cm, that's servings of 12 cm² or more, from a digit that's at least 16 cm long.
+fn is_roomy(order: Order, tier: Tier, serving_volume: F64) -> Bool {
+  thickness = in_millimetres(order.min_thickness)
+  hole = tier.supports.map(support => support.diameter).max().map(it => in_millimetres(it)) else 0.0
+  padded =
+    tier.supports.map(each => Support { ..each, diameter: each.diameter + order.min_thickness })
+  serving_volume / in_millimetres(tier.height) >= 3.0 * (thickness + hole).powi(2)
+    and stroke_width(tier.outline) - hole >= 1.6 * thickness
+    and has_room_for_supports(Tier { ..tier, supports: padded })
+}
+
+fn check_refusal(order: Order, reason: Refusal) {
+  cakes = slabs.of(order)
+  volumes = cakes.map(slab => slab.top.area() * slab.height)
+  expect (reason is :too_few_guests(_)) == (order.guests < cakes.size)
+  match reason {
+    :too_few_guests(count) => expect count == cakes.size
+    :too_small => {
+      circle = pi * in_millimetres(order.min_thickness).powi(2) / 4.0
+      expect F64(order.guests) > cakes.sum(slab => (slab.top.area() / circle).floor())
+    }
+    :uneven(needed) => {
+      expect needed > order.tolerance_percent
+      expect needed.units == least_tolerance(volumes, order.guests)
+
+      // The baker takes the advice.
+      if Tolerance.of(needed) is some(tolerance_percent) {
+        check(Order { ..order, tolerance_percent })
+      }
+    }
+    :too_thin(tier) => {
+      spread = F64(least_tolerance(volumes, order.guests)) / 1000.0
+      smallest_serving = volumes.sum() / F64(order.guests) / (1.0 + spread)
+      expect not is_roomy(order, order.tiers[tier], smallest_serving)
+    }
+  }
+}
+
+fn check(order: Order) {
+  promises.check(order) catch Refusal(reason) { check_refusal(order, reason) }
+}
+
+type Across = Hundredths where 10 <= it <= 50
+type Height = Hundredths where 3 <= it <= 15
+type Thickness = Hundredths where 0.5 <= it <= 4
+type Party = Int where 1 <= it <= 48
+
+// A support's place is a percentage of the tier's length, so that it often lands on the cake.
+type Place = Int where -45 <= it <= 45
+type Diameter = Hundredths where 0.5 <= it <= 4
+type Dowels = List<(Place, Place, Diameter)> where it.size <= 6
+data Sketch { shape: Shape, length: Across, width: Across?, height: Height, supports: Dowels }
+type Sketches = List<Sketch> where it.size <= 3
+
+// Keeps those of the sketch's supports that stand in the cake.
+fn Sketch.tier(self) -> Tier {
+  var tier = Tier { outline: outline(@shape, @length, @width), height: @height }
+  for (x, y, diameter) in @supports {
+    tier.supports.push(Support {
+      x: Hundredths.units(x * @length.units / 100),
+      y: Hundredths.units(y * @length.units / 100),
+      diameter,
+    })
+
+    if not has_room_for_supports(tier) { _ = tier.supports.pop() }
+  }
+
+  tier
+}
+
+test "a cake of one tier gets a fair guide, or a fair refusal" (
+  sketch: Sketch,
+  guests: Party,
+  tolerance_percent: Tolerance,
+  min_thickness: Thickness,
+) {
+  set_time_limit(300s)
+  check(Order { guests, tiers: [sketch.tier()], tolerance_percent, min_thickness })
+}
+
+test "a cake of several tiers gets a fair guide, or a fair refusal" (
+  top: Sketch,
+  others: Sketches,
+  guests: Party,
+  tolerance_percent: Tolerance,
+  min_thickness: Thickness,
+) {
+  set_time_limit(300s)
+  tiers = [top.tier()] + others.map(sketch => sketch.tier())
+  check(Order { guests, tiers, tolerance_percent, min_thickness })
+}
