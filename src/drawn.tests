@@ -137,7 +137,7 @@ test "a cake of one tier gets a fair guide, or a fair refusal" (
   tolerance_percent: Tolerance,
   min_thickness: Thickness,
 ) {
-  set_time_limit(300s)
+  set_time_limit(120s)
   check(Order { guests, tiers: [sketch.tier()], tolerance_percent, min_thickness })
 }
 
@@ -148,7 +148,7 @@ test "a cake of several tiers gets a fair guide, or a fair refusal" (
   tolerance_percent: Tolerance,
   min_thickness: Thickness,
 ) {
-  set_time_limit(300s)
+  set_time_limit(120s)
   tiers = [top.tier()] + others.map(sketch => sketch.tier())
   check(Order { guests, tiers, tolerance_percent, min_thickness })
 }
