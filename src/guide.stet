@@ -14,6 +14,9 @@ pub type Guide { pub readonly order: Order, pub readonly divisions: List<Divisio
   // No tier or digit is left out, and none is served at another height than was ordered.
   claim slabs.match_tiers(@divisions.map(division => division.slab), @order.tiers)
 
+  // There's a serving for each guest, and none over.
+  claim @divisions.sum(division => division.layout.servings.size) == @order.guests
+
 pub type Refusal =
   | too_few_guests(slab_count: Int)
   | uneven(needed_percent: Tenths)  // with the tolerance that would allow the closest sharing
@@ -41,6 +44,9 @@ fn uneven(ratio: F64) -> Refusal {
 // take more, for as long as the tolerance allows.
 fn divide(order: Order, cakes: [Slab]) -> List<Division> {
   claim if succeeds { identical(result.map(division => division.slab), cakes) }
+  claim if succeeds {
+    result.sum(division => division.layout.servings.size) == order.guests
+  }
 
   thickness = millimetres(order.min_thickness)
   if order.guests < cakes.size { fail Refusal.too_few_guests(cakes.size) }
@@ -50,6 +56,8 @@ fn divide(order: Order, cakes: [Slab]) -> List<Division> {
   var limits: List<Int> = List.filled(cakes.size, order.guests)
   var layouts = Map<(Int, Int), Layout>(), first_thin_tier: Int? = none
   while sharing.share(volumes, limits, order.guests) is some(counts) {
+    invariant every key, known in layouts { known.servings.size == key.1 }
+
     ratio = sharing.ratio(volumes, counts)
     if not is_within_tolerance(ratio, order) {
       if first_thin_tier is none { fail uneven(ratio) }
@@ -59,6 +67,8 @@ fn divide(order: Order, cakes: [Slab]) -> List<Division> {
     var divisions = List<Division>()
     for at, slab in cakes {
       invariant identical(divisions.map(division => division.slab), cakes[..at])
+      invariant divisions.sum(division => division.layout.servings.size) == counts[..at].sum()
+      invariant every key, known in layouts { known.servings.size == key.1 }
 
       found = if counts[at] > capacity(slab, thickness) {
         none
