@@ -17,7 +17,11 @@ pub data PrintedTier {
   cuts: List<Stroke> = [],
   labels: List<Label> = [],
   tints: List<Tint> = [],
+  crosses: List<Spot> = [],
 }
+
+// A page's size in its own units, and how many millimetres each of those prints as.
+pub data Page { extent: Spot, zoom: F64 }
 
 // `core` is the center of a circle of the given thickness that fits, give or take a cell.
 pub data Patch { area: F64, core: Spot? }
@@ -67,6 +71,18 @@ fn label(lines: [Str]) -> Label {
   }
 }
 
+pub fn page(svg: Str) -> Page {
+  (_, some(rest)) = svg.cut_text(`viewBox="0 0 `) else panic("the page has a view box")
+  extent = spot(rest.cut('"').0.replace(" ", ","))
+  root = svg.cut_text("<title>").0.replace("mm\"", "\"")
+  zoom = attribute(root, "width") / extent.0
+  if not (attribute(root, "height") / extent.1).is_near(zoom, 0.001) {
+    panic("the page is stretched")
+  }
+
+  Page { extent, zoom }
+}
+
 pub fn read(svg: Str) -> List<PrintedTier> {
   var tiers = List<PrintedTier>()
   lines = svg.lines()
@@ -76,6 +92,7 @@ pub fn read(svg: Str) -> List<PrintedTier> {
     edit tier = tiers[tiers.size - 1]
     if line.starts_with("<path d=") { tier.tints.push(Tint { rings: parts(line) }) }
     if line.contains(`class="outline"`) { tier.outline.append(strokes(line)) }
+    if line.contains(`class="support"`) { tier.crosses.push(strokes(line)[0].at(0.5)) }
     if line.contains(`class="cut"`) { tier.cuts.append(strokes(line)) }
     if line.contains(`class="order"`) { tier.labels.push(label(lines[..at + 1])) }
   }
@@ -97,6 +114,14 @@ pub fn Stroke.nearest(self, to: Spot) -> Spot {
 }
 
 pub fn Stroke.gap(self, to: Spot) -> F64 { distance(@nearest(to), to) }
+
+pub fn ends(all: [Stroke]) -> List<Spot> { all.flat_map(stroke => [stroke.from, stroke.to]) }
+
+// Returns the diagonal of the square around the disc, in both directions.
+pub fn Disc.diagonals(self) -> List<Stroke> {
+  (x, y) = @center
+  joining([(x - @radius, y - @radius), (x + @radius, y + @radius), (x - @radius, y - @radius)])
+}
 
 // Returns the corners of the box around the strokes.
 pub fn span(all: [Stroke]) -> Stroke {

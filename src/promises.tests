@@ -3,7 +3,7 @@ import ./breaks
 import ./card
 import ./guide { Guide }
 import ./order { Length, Offset, Order, Support, Tier }
-import ./paper { Disc, PrintedTier, Spot }
+import ./paper { Disc, Page, PrintedTier, Spot, Stroke }
 import ./samples { Shape, outline }
 import ./template
 
@@ -16,7 +16,7 @@ const print_error = 0.000_2
 // The grid cuts a few cells off a sharp tip. A patch under this share of a serving is such a crumb.
 const crumb = 0.005
 
-pub fn in_millimetres(length: Length) -> F64 { F64(length.units) / 10.0 }
+pub fn in_millimetres(length: Offset) -> F64 { F64(length.units) / 10.0 }
 
 // The colored shapes are the pieces that the cuts leave: each has its edges along the printed
 // lines, and holds just one piece. So they can be measured in place of the grid's rough patches.
@@ -94,40 +94,91 @@ fn check_numbers(tier: PrintedTier) {
 }
 
 fn check_full_size(tier: Tier, printed: PrintedTier) {
-  length = match tier.outline {
-    :round(round) => round.diameter
-    :heart(heart) => heart.length
-    :numeral(numeral) => numeral.length
+  (length, width, count) = match tier.outline {
+    :round(round) => (round.diameter, some(round.diameter), 1)
+    :heart(heart) => (heart.length, heart.width, 1)
+    :numeral(numeral) => (numeral.length, numeral.width, numeral.digits.size)
   }
 
   box = paper.span(printed.outline)
   expect (box.to.1 - box.from.1).is_near(in_millimetres(length), 0.01)
+  if width is some(each) {
+    row = F64(count) * in_millimetres(each) + F64(count - 1) * 0.08 * in_millimetres(length)
+    expect (box.to.0 - box.from.0).is_near(row, 0.01)
+  }
 }
 
-// The card's cuts are the template's, scaled down.
+// Each support is marked where the baker put it, in a hole of its own size.
+fn check_supports(tier: Tier, printed: PrintedTier) {
+  expect printed.crosses.size == tier.supports.size
+  middle = paper.span(printed.outline).at(0.5)
+  for at, support in tier.supports {
+    center = (middle.0 + in_millimetres(support.x), middle.1 - in_millimetres(support.y))
+    expect paper.distance(printed.crosses[at], center) < 0.01
+    expect not paper.surround(printed.outline, center)
+
+    radius = in_millimetres(support.diameter) / 2.0
+    expect printed.outline.all(edge => edge.gap(center) > 0.99 * radius)
+    expect printed.outline.count(edge => edge.gap(center) < radius) >= 16
+  }
+}
+
+// No tier runs off the page or into another, and nor does a number.
+fn check_page(page: Page, tiers: [PrintedTier]) {
+  var boxes = List<Stroke>()
+  for tier in tiers {
+    box = paper.span(tier.outline + tier.labels.flat_map(label => label.disc.diagonals()))
+    expect 0.0 < box.from.0 and box.to.0 < page.extent.0
+    expect 0.0 < box.from.1 and box.to.1 < page.extent.1
+    expect boxes.all(earlier => earlier.to.0 < box.from.0 or earlier.to.1 < box.from.1)
+    boxes.push(box)
+  }
+}
+
+// The card's outline, cuts and crosses are the template's, scaled down.
 fn check_card(large: PrintedTier, small: PrintedTier) {
-  expect small.cuts.size == large.cuts.size
   (big, little) = (paper.span(large.outline), paper.span(small.outline))
   scale = little.length() / big.length()
-  for at, cut in large.cuts {
-    for (end, copied) in [(cut.from, small.cuts[at].from), (cut.to, small.cuts[at].to)] {
-      expect ((end.0 - big.from.0) * scale).is_near(copied.0 - little.from.0, 0.01)
-      expect ((end.1 - big.from.1) * scale).is_near(copied.1 - little.from.1, 0.01)
+  for (spots, copies) in [
+    (paper.ends(large.cuts), paper.ends(small.cuts)),
+    (paper.ends(large.outline), paper.ends(small.outline)),
+    (large.crosses, small.crosses),
+  ] {
+    expect copies.size == spots.size
+    for at, spot in spots {
+      expect ((spot.0 - big.from.0) * scale).is_near(copies[at].0 - little.from.0, 0.01)
+      expect ((spot.1 - big.from.1) * scale).is_near(copies[at].1 - little.from.1, 0.01)
     }
+  }
+}
+
+// The words above each picture on the card count what the picture shows.
+fn check_words(card_svg: Str, panels: [PrintedTier]) {
+  words = card_svg.split_text(`class="tier"`).list()
+  for at, panel in panels {
+    if panel.cuts.size > 1 { expect words[at].contains("de 1 a {panel.cuts.size},") }
+    if panels.size > 1 { expect words[at].contains(": {panel.tints.size} fatia") }
+    expect words[at].contains(">{panels.sum(each => each.tints.size)} fatia")
+    expect words[at].contains("Retire os suportes") == not panel.crosses.is_empty()
   }
 }
 
 pub fn check(order: Order) {
   guide = Guide(order)
-  tiers = paper.read(template.draw(guide, :pt))
-  panels = paper.read(card.draw(guide, :pt))
+  (template_svg, card_svg) = (template.draw(guide, :pt), card.draw(guide, :pt))
+  (tiers, panels) = (paper.read(template_svg), paper.read(card_svg))
   expect tiers.size == order.tiers.size and panels.size == order.tiers.size
+  expect paper.page(template_svg).zoom == 1.0
+  check_page(paper.page(template_svg), tiers)
+  check_page(paper.page(card_svg), panels)
+  check_words(card_svg, panels)
   check_servings(order, tiers)
   for at, tier in tiers {
     check_order(tier)
     check_numbers(tier)
     check_numbers(panels[at])
     check_full_size(order.tiers[at], tier)
+    check_supports(order.tiers[at], tier)
     check_card(tier, panels[at])
   }
 }
