@@ -84,6 +84,16 @@ test "the guide is saved in Portuguese, unless English is asked for" with scenar
   })
 }
 
+test "each file holds its own drawing of the order, in place of the last order's" with scenarios {
+  guide = Guide(Order { guests: 5, tiers: [round_tier(10, 10), round_tier(20, 10)] })
+  with_tool(() => {
+    expect run_order(8, [round(20)]).exit_code == 0
+    expect run_order(5, [round(10), round(20)]).exit_code == 0
+    expect saved("template.svg") == template.draw(guide, :pt)
+    expect saved("card.svg") == card.draw(guide, :pt)
+  })
+}
+
 test "a refused order saves nothing" with scenarios {
   with_tool(() => {
     expect run_order(22, [round(10)]).exit_code == 1

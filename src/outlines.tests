@@ -31,3 +31,59 @@ test "digits stand apart, in a row that's centered" {
   expect Bounds.of(five.outer).low.x.is_near(12.0, 1e-9)
   expect Bounds.of(five.outer).high.x.is_near(212.0, 1e-9)
 }
+
+// Returns a rough picture, in which a character is 1 cm wide and 2 cm high.
+fn picture(outline: Outline) -> Text {
+  row = cakes(outline)
+  bounds = Bounds.of(row.flat_map(cake => cake.outer))
+  var lines = List<Text>(), y = bounds.high.y - 10.0
+  while y > bounds.low.y {
+    var line = "", x = bounds.low.x + 5.0
+    while x < bounds.high.x {
+      line.push(if row.any(cake => cake.covers(point(x, y))) { '#' } else { '.' })
+      x += 10.0
+    }
+
+    lines.push(line)
+    y -= 20.0
+  }
+
+  lines.join("\n")
+}
+
+test "each shape looks like what was ordered, and is the right way round" {
+  expect picture(:numeral(Numeral { digits: "01234", length: 20, width: 14 })) == """
+    ...########........######..........#######........#######...........######..
+    .############...#########........###########....###########........#######..
+    ######..######..#########.......#####..######....###...#####......########..
+    #####....#####..##..#####...............#####..........#####.....#########..
+    #####....#####......#####..............######.......#######.....####..####..
+    #####....#####......#####............#######........########...####...####..
+    #####....#####......#####..........#######..............#####.##############
+    ######..######......#####........#######.......#####...######.##############
+    .############...##############.##############...############..........####..
+    ...########.....##############.##############.....########............####..
+    """
+  expect picture(:numeral(Numeral { digits: "56789", length: 20, width: 14 })) == """
+    ..###########........######....##############.....#######.........#######...
+    ..###########.......######.....##############...###########.....###########.
+    .#####.............######..............######...####...#####...#####..######
+    .#########........########.............#####....#####..#####..#####.....####
+    .###########.....###########..........#####......##########....#####..######
+    .#############..######..#####........#####......############....###########.
+    .........#####..####.....#####......######.....#####....#####.....########..
+    ######..######..######..#####.......#####......#####....#####......######...
+    .############....###########.......#####........############......######....
+    ...########........#######........#####...........########.......######.....
+    """
+  expect picture(:heart(Heart { length: 16, width: none })) == """
+    ..######..######..
+    #################.
+    ##################
+    .################.
+    ..##############..
+    ....##########....
+    ......######......
+    ........##........
+    """
+}

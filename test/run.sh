@@ -8,4 +8,10 @@ examples=$(dirname "$0")/../examples
 "$PROGRAM" "$examples/wedding.json" wedding | grep -q '^90 servings'
 grep -q "90 fatias" wedding/template.svg
 grep -q "90 fatias" wedding/card.svg
+
+# The search runs on all cores, and still the same order gives the same guide.
+"$PROGRAM" "$examples/wedding.json" again > /dev/null
+cmp wedding/template.svg again/template.svg
+cmp wedding/card.svg again/card.svg
+
 "$PROGRAM" --help | grep -q usage
