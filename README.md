@@ -47,21 +47,38 @@ Lengths are in centimetres, from 0.1 to 1000, with up to two decimal places.
 
 ## How sure it is
 **Proved**
-- Sharing among tiers gives every guest one serving, with none over and at least one from each tier
-  or digit. A layout has exactly as many pieces as its share.
+- A guide has one serving for each guest, and none over.
+- A guide has every tier that was ordered, at the height ordered, with one cake for the tier or one
+  for each of its digits. That each has the right outline and holes is only tested.
+- Sharing gives at least one serving from each tier or digit.
 - The test of tolerance passes exactly when no measured volume exceeds another by more than the
   tolerance. Measuring the volumes is only tested.
 - No file is saved or removed unless a guide was made.
 
+These proofs stop at the guide in memory, before it's drawn. None of them says that an order is ever
+accepted.
+
 **Checked on every run,** on the finished pieces. It's proved that no guide is made without this.
-- There are as many servings as guests, and they're within the tolerance.
-- The servings of each tier or digit in the guide add up to it.
+- The cakes that were cut are the ones that the order gives, in order, with their supports' holes.
+- Making the guide's cuts again, in order, gives exactly its servings.
+- The servings are within the tolerance, and those of each tier or digit add up to it.
 - Each serving is one connected piece, and thick enough to lift.
 
-**Only tested**
-- The geometry, including what those checks measure, and that the printed lines give those pieces.
-  The tests read the cuts back from the SVG files and flood a grid to count and measure the pieces,
-  to about 1%. They also check the template's size, and that the card has the same cuts.
-- That the sharing is the most even one, and that servings are compact.
+The check uses the same code as the search to draw an outline, make a cut and judge thickness, so it
+wouldn't see a mistake in those. The tests below are there for that.
 
-The search for a layout isn't exhaustive, so it may refuse a cake that could just have been cut.
+**Only tested,** on fixed orders and on drawn ones with up to four tiers and 48 guests. The tests
+read the SVG files back with models that call none of the program.
+- The printed cuts can be made in their order, and give as many pieces as there are guests. Those
+  are counted by flooding a grid, and held to the tolerance to within 0.02%.
+- Each printed serving has a core, and no neck or thread. The model of necks looks only where two
+  edges come closest, so a long tapering tail is judged by the program alone.
+- Each number sits on its own cut or points at it, clear of the other cuts and numbers.
+- The template is full size, with the supports where they were ordered, and the card shows the same.
+- A refusal's reason is true, and the tolerance that it advises is the least that shares the servings.
+- A roomy cake is never refused as too thin. With no supports and the usual thickness, that's servings
+  of 12 cm² from a cake of 16 cm or more. test/ordinary.sh has tighter cakes that must be cut too.
+- The sharing is the most even one, servings are compact, and the same order gives the same guide.
+
+The search for a layout isn't exhaustive, so it may refuse a cake that could have been cut. That's
+likeliest when a support is large beside the servings, since it doesn't aim its cuts at the holes.
