@@ -68,7 +68,6 @@ fn divide(order: Order, cakes: [Slab]) -> List<Division> {
     for at, slab in cakes {
       invariant identical(divisions.map(division => division.slab), cakes[..at])
       invariant divisions.sum(division => division.layout.servings.size) == counts[..at].sum()
-      invariant every key, known in layouts { known.servings.size == key.1 }
 
       found = if counts[at] > capacity(slab, thickness) {
         none

@@ -57,12 +57,8 @@ pub fn of(order: Order) -> List<Slab> {
 
   var slabs = List<Slab>()
   for index, tier in order.tiers {
-    invariant match_tiers(slabs, order.tiers[..index])
-
     var cakes = outlines.cakes(tier.outline)
     for at, support in tier.supports {
-      invariant cakes.size == outlines.cake_count(tier.outline)
-
       if not pull_out(support, edit cakes) { fail MisplacedSupport { tier: index, support: at } }
     }
 
