@@ -9,6 +9,9 @@
   guide says so. A cut may cross the hole that one leaves, and the hole holds no cake.
 - **How thin is too thin to lift?** The spec gives no figure, so the baker may state one. It's 2 cm
   otherwise, whatever the tier's height.
+- **Is a serving too thin where it could tear around a support's hole?** We say that it is if the
+  walls on the way add up to less than the least thickness, even where the tear has to bend. That
+  refuses some crowded cakes with large supports.
 - **How is an outline given?** By a shape and its size. The heart and the digits are our own
   drawings, so a cake from a tin of another shape has to be trimmed to the template.
 
@@ -28,8 +31,8 @@
 - A serving can be lifted if a circle of `min_thickness` fits in it, and it has no narrower neck with
   more than a tenth of the serving on each side. A pointed tip is allowed, but nothing larger than a
   crumb (0.3% of the serving) may hang by less than a tenth of `min_thickness`.
-- A neck may run through holes, in a straight line or not. Its width is that of its walls, added up.
-  A serving that's riddled with supports, with over 10,000 such paths, counts as too thin.
+- A serving that's riddled with supports, with over 10,000 ways to tear between them, counts as too
+  thin.
 - Each cut goes from edge to edge of one piece, across any holes, at a multiple of 15°. Level and
   upright cuts are preferred, so a round cake is usually cut in rows and not in wedges.
 - If a tier's share is too thin, other tiers take more servings, as far as the tolerance allows.

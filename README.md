@@ -75,7 +75,8 @@ read the SVG files back with models that call none of the program.
   edges come closest, so a long tapering tail is judged by the program alone.
 - Each number sits on its own cut or points at it, clear of the other cuts and numbers.
 - The template is full size, with the supports where they were ordered, and the card shows the same.
-- A refusal's reason is true, and the tolerance that it advises is the least that shares the servings.
+- A refusal for too few guests, too many, or uneven shares is right, and the tolerance that it
+  advises is the least that shares the servings.
 - A roomy cake is never refused as too thin. With no supports and the usual thickness, that's servings
   of 12 cm² from a cake of 16 cm or more. test/ordinary.sh has tighter cakes that must be cut too.
 - The sharing is the most even one, servings are compact, and the same order gives the same guide.
