@@ -70,7 +70,7 @@ wouldn't see a mistake in those. The tests below are there for that.
 **Only tested,** on fixed orders and on drawn ones with up to four tiers and 48 guests. The tests
 read the SVG files back with models that call none of the program.
 - The printed cuts can be made in their order, and give as many pieces as there are guests. Those
-  are counted by flooding a grid, and held to the tolerance to within 0.02%.
+  are found by flooding a grid, and measured against the tolerance to within 0.02%.
 - Each printed serving has a core, and no neck or thread. The model of necks looks only where two
   edges come closest, so a long tapering tail is judged by the program alone.
 - Each number sits on its own cut or points at it, clear of the other cuts and numbers.

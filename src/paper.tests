@@ -23,8 +23,9 @@ pub data PrintedTier {
 // A page's size in its own units, and how many millimetres each of those prints as.
 pub data Page { extent: Spot, zoom: F64 }
 
-// `core` is the center of a circle of the given thickness that fits, give or take a cell.
-pub data Patch { area: F64, core: Spot? }
+// `has_core` says whether a circle of the given thickness fits, give or take a cell. `spot` is in
+// the patch, and is the center of that circle if there is one.
+pub data Patch { area: F64, spot: Spot, has_core: Bool }
 
 fn spot(text: Str) -> Spot {
   (x, some(y)) = text.cut(',') else panic("a spot has a comma")
@@ -227,14 +228,11 @@ pub fn PrintedTier.patches(self, thickness: F64) -> List<Patch> {
   for start in 0..grid * grid {
     if is_seen[start] { continue }
     is_seen[start] = true
-    var patch = Patch { area: 0.0, core: none }, waiting: List<Int> = [start]
+    var size = 0, inmost = start, waiting: List<Int> = [start]
     while waiting.pop() is some(at) {
-      patch.area += cell * cell
+      size += 1
+      if is_shallow[inmost] and not is_shallow[at] { inmost = at }
       (x, y) = (at % grid, at / grid)
-      if not is_shallow[at] and patch.core is none {
-        patch.core = off_grid(x, y, box.at(0.5), cell)
-      }
-
       for (is_open, next) in [
         (x + 1 < grid and not beside[at], at + 1),
         (x > 0 and not beside[at - 1], at - 1),
@@ -248,7 +246,13 @@ pub fn PrintedTier.patches(self, thickness: F64) -> List<Patch> {
       }
     }
 
-    if surround(outline, (F64(start % grid), F64(start / grid))) { found.push(patch) }
+    if surround(outline, (F64(start % grid), F64(start / grid))) {
+      found.push(Patch {
+        area: F64(size) * cell * cell,
+        spot: off_grid(inmost % grid, inmost / grid, box.at(0.5), cell),
+        has_core: not is_shallow[inmost],
+      })
+    }
   }
 
   found

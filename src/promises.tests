@@ -3,12 +3,9 @@ import ./breaks
 import ./card
 import ./guide { Guide }
 import ./order { Length, Offset, Order, Support, Tier }
-import ./paper { Disc, Page, PrintedTier, Spot, Stroke }
+import ./paper { Disc, Page, PrintedTier, Stroke }
 import ./samples { Shape, outline }
 import ./template
-
-// The grid measures an area to about half a percent, so a ratio of two may be off by this much.
-const grid_error = 0.01
 
 // The page's numbers are rounded to a thousandth of a millimetre, which moves a ratio by less.
 const print_error = 0.000_2
@@ -18,46 +15,49 @@ const crumb = 0.005
 
 pub fn in_millimetres(length: Offset) -> F64 { F64(length.units) / 10.0 }
 
-// The colored shapes are the pieces that the cuts leave: each has its edges along the printed
-// lines, and holds just one piece. So they can be measured in place of the grid's rough patches.
-fn check_tints(tier: PrintedTier, cores: [Spot]) {
-  expect tier.tints.size == cores.size
-  lines = tier.cuts + tier.outline
-  var unclaimed = copy cores
-  for tint in tier.tints {
-    edges = tint.edges()
-    expect edges.all(edge => lines.any(line => line.gap(edge.from) + line.gap(edge.to) < 0.01))
-    expect cores.count(core => paper.surround(edges, core)) == 1
-    unclaimed.retain(core => not paper.surround(edges, core))
-  }
-
-  expect unclaimed.is_empty()
+// Tries each tenth of a millimetre of the cut.
+fn runs_through(cut: Stroke, edges: [Stroke]) -> Bool {
+  steps = paper.whole(10.0 * cut.length()) + 1
+  List.filled_by(steps, step => cut.at((F64(step) + 0.5) / F64(steps))).any(spot => {
+    paper.surround(edges, spot) and edges.all(edge => edge.gap(spot) > 0.01)
+  })
 }
 
-fn spread(volumes: [F64]) -> F64 {
-  sorted = volumes.sorted_by(volume => volume)
-  sorted[sorted.size - 1] / sorted[0] - 1.0
+// The colored shapes are the pieces that the cuts leave: each has its edges along the printed
+// lines, and holds just one piece, with a core. So they can be measured in place of the grid's
+// rough patches.
+fn check_tints(tier: PrintedTier, thickness: F64) {
+  flooded = tier.patches(thickness)
+  fair_share = flooded.sum(patch => patch.area) / F64(tier.tints.size)
+  patches = flooded.filter(patch => patch.area > crumb * fair_share)
+  shapes = tier.tints.map(tint => tint.edges())
+  expect patches.all(patch => shapes.count(edges => paper.surround(edges, patch.spot)) == 1)
+
+  lines = tier.cuts + tier.outline
+  for edges in shapes {
+    expect edges.all(edge => lines.any(line => line.gap(edge.from) + line.gap(edge.to) < 0.01))
+    own = patches.filter(patch => paper.surround(edges, patch.spot))
+    expect own.any(patch => patch.has_core)
+
+    // The grid also parts a piece where it's narrower than a cell. It's whole if no cut is to
+    // blame.
+    expect own.size == 1 or not tier.cuts.any(cut => runs_through(cut, edges))
+  }
 }
 
 fn check_servings(order: Order, tiers: [PrintedTier]) {
   thickness = in_millimetres(order.min_thickness)
-  var flooded = List<F64>(), measured = List<F64>()
+  var volumes = List<F64>()
   for at, tier in tiers {
-    height = in_millimetres(order.tiers[at].height)
-    patches = tier.patches(thickness)
-    fair_share = patches.sum(patch => patch.area) / F64(tier.tints.size)
-    servings = patches.filter(patch => patch.area > crumb * fair_share)
-    expect servings.all(serving => serving.core is not none)
-    check_tints(tier, servings.filter_map(serving => serving.core))
+    check_tints(tier, thickness)
     expect not tier.tints.any(tint => breaks.would_break(tint, thickness))
-    flooded.append(servings.map(serving => serving.area * height))
-    measured.append(tier.tints.map(tint => tint.area() * height))
+    volumes.append(tier.tints.map(tint => tint.area() * in_millimetres(order.tiers[at].height)))
   }
 
+  expect volumes.size == order.guests
+  volumes.sort_by(volume => volume)
   tolerance = F64(order.tolerance_percent.units) / 1000.0
-  expect flooded.size == order.guests
-  expect spread(flooded) <= tolerance + grid_error
-  expect spread(measured) <= tolerance + print_error
+  expect volumes[volumes.size - 1] / volumes[0] <= 1.0 + tolerance + print_error
 }
 
 // Each cut starts and ends at the cake's edge or at a cut with a lower number.
@@ -218,4 +218,21 @@ test "a very short cut isn't hidden by its number" {
 
 test "a support doesn't leave a bent neck in its serving" {
   check(Order { guests: 17, tiers: [with_dowel(0, 19.65, 6, -5)] })
+}
+
+test "a serving with a wall that's thinner than the grid is still one piece" {
+  // The seventh cut of the second tier runs along the eye of the 4.
+  tiers = [
+    Tier { outline: outline(0, 10, none), height: 3 },
+    Tier { outline: outline(13, 10, 40.7), height: 3 },
+    Tier { outline: outline(12, 23.48, 10), height: 3.08 },
+  ]
+
+  check(Order { guests: 25, tiers, tolerance_percent: 28.1, min_thickness: 0.5 })
+}
+
+test "a cut that runs through a serving is told from one along its edge" {
+  square = paper.joining([(0.0, 0.0), (9.0, 0.0), (9.0, 9.0), (0.0, 9.0), (0.0, 0.0)])
+  expect runs_through(Stroke { from: (-5.0, 8.9), to: (20.0, 8.9) }, square)
+  expect not runs_through(Stroke { from: (-5.0, 9.0), to: (20.0, 9.0) }, square)
 }
