@@ -16,7 +16,7 @@ That saves two files in the folder, in Portuguese, or in English with `--languag
 
 It exits with 1 if no layout passes, and says why and what to try. It exits with 2 for a mistake in
 the order, and with 3 if the guide can't be saved. A party cake takes under a second, and 10,000
-servings take about 20 s. Refusing a large cake that nearly fits can take a minute.
+servings take about 20 s. Refusing a large cake that nearly fits can take a few minutes.
 
 ## The order
 Lengths are in centimetres, from 0.1 to 1000, with up to two decimal places.
@@ -77,7 +77,7 @@ read the SVG files back with models that call none of the program.
 - The template is full size, with the supports where they were ordered, and the card shows the same.
 - A refusal for too few guests, too many, or uneven shares is right, and the tolerance that it
   advises is the least that shares the servings.
-- A roomy cake is never refused as too thin. With no supports and the usual thickness, that's servings
+- A roomy cake isn't refused as too thin. With no supports and the usual thickness, that's servings
   of 12 cm² from a cake of 16 cm or more. test/ordinary.sh has tighter cakes that must be cut too.
 - The sharing is the most even one, servings are compact, and the same order gives the same guide.
 

@@ -48,6 +48,11 @@ table patience(count: Int) -> Int {
 // When even the best draft has a thin serving, this many times more moves are followed.
 const persistence = 4
 
+// A first cut that passes close to a hole can doom the serving between them. So a layout with this
+// few thin servings is begun again in another direction, up to this many attempts in all.
+const near_miss = 2
+const max_attempts = 3
+
 // Returns the cost of `count` equal servings with this perimeter and area in all. A square costs 1.
 // The cost rises steeply for a long or ragged shape, so that no one serving takes all the blame.
 fn sprawl(perimeter: F64, area: F64, count: Int) -> F64 {
@@ -170,19 +175,21 @@ fn audition(task: Task, options: [Move], thickness: F64) -> (Move, Draft)? {
   drafts.filter_map(entry => entry).min_by(entry => entry.1.rank())
 }
 
-fn careful_draft(task: Task, thickness: F64) -> Draft? {
+// The first cut isn't made in any of the directions in `avoided`.
+fn careful_draft(task: Task, thickness: F64, avoided: [Point]) -> Draft? {
   claim if result is some(draft) { draft.is_for(task.count) }
 
   if task.count == 1 { return serve(task.piece, thickness) }
 
-  options = moves(task)
+  var options = moves(task)
+  options.retain(move => not avoided.has(move.portion.parts.cut.line.along))
   var winner = audition(task, options.first_items(breadth(task.count)), thickness)
   if not (winner is some((_, draft)) and draft.thin_count == 0) {
     winner = audition(task, options.first_items(persistence * breadth(task.count)), thickness)
   }
 
   (move, hasty) = try winner
-  careful = follow(task, move, side => careful_draft(side, thickness)) else return hasty
+  careful = follow(task, move, side => careful_draft(side, thickness, [])) else return hasty
   if careful.rank() < hasty.rank() { careful } else { hasty }
 }
 
@@ -193,6 +200,14 @@ pub fn find(top: Piece, count: Int, thickness: F64) -> Layout? {
     found.servings.size == count and found.cuts.size == count - 1
   }
 
-  draft = try careful_draft(Task { piece: top, count, grain: geometry.heading(0.0) }, thickness)
-  if draft.thin_count == 0 { draft.layout } else { none }
+  task = Task { piece: top, count, grain: geometry.heading(0.0) }
+  var tried = List<Point>()
+  for _ in 0..max_attempts {
+    draft = try careful_draft(task, thickness, tried)
+    if draft.thin_count == 0 { return draft.layout }
+    if draft.thin_count > near_miss { return none }
+    tried.push((try draft.layout.cuts.first()).line.along)
+  }
+
+  none
 }

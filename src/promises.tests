@@ -236,3 +236,9 @@ test "a cut that runs through a serving is told from one along its edge" {
   expect runs_through(Stroke { from: (-5.0, 8.9), to: (20.0, 8.9) }, square)
   expect not runs_through(Stroke { from: (-5.0, 9.0), to: (20.0, 9.0) }, square)
 }
+
+test "an unlucky first cut doesn't get a roomy cake refused" {
+  set_time_limit(120s)
+  eight = Tier { outline: outline(8, 40, none), height: 7 }
+  check(Order { guests: 62, tiers: [eight] })
+}
