@@ -1,3 +1,4 @@
+import ./order { Support, Tier }
 import ./samples { numeral_tier, round_tier }
 
 fn counts(order: Order) -> List<Int> {
@@ -55,4 +56,9 @@ test "the smallest cake meets the tightest tolerance" {
 
 test "a slab that's too thin even as one serving is refused" {
   expect Guide(Order { guests: 1, tiers: [numeral_tier("8", 5)] }) fails Refusal.too_thin(0)
+}
+
+test "a support close to the edge doesn't get a roomy cake refused" {
+  tier = Tier { ..round_tier(20, 5), supports: [Support { x: 8.4, y: 0, diameter: 3 }] }
+  expect counts(Order { guests: 14, tiers: [tier] }) == [14]
 }
