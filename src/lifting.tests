@@ -122,3 +122,22 @@ test "a piece that can be lifted has no neck or thread in the model" (seed: u64)
     expect not (can_lift(piece, 20.0) and breaks.would_break(as_printed(piece), 20.0))
   }
 }
+
+type HoleRadius = Int where 2 <= it <= 10
+type Microns = Int where 100 <= it <= 3000
+type Quarter = Int where 4 <= it <= 16
+
+test "a roomy block with a round hole by its side is lifted, unless the model would break it" (
+  radius: HoleRadius,
+  wall: Microns,
+  quarter: Quarter,
+) {
+  corners = 4 * quarter
+  center = point(F64(radius) + F64(wall) / 1000.0, 30.0)
+  hole = List.filled_by(corners, at => {
+    center + geometry.heading(360.0 * F64(at) / F64(corners)).scale(F64(radius))
+  })
+
+  piece = Piece { ..block(45, 60), holes: [hole] }
+  expect can_lift(piece, 20.0) == not breaks.would_break(as_printed(piece), 20.0)
+}
