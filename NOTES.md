@@ -30,7 +30,8 @@
 - A support has to be wholly inside the cake and clear of the others. It goes right through its tier.
 - A serving can be lifted if a circle of `min_thickness` fits in it, and it has no narrower neck with
   more than a tenth of the serving on each side. A pointed tip is allowed, but nothing larger than a
-  crumb (0.3% of the serving) may hang by less than a tenth of `min_thickness`.
+  crumb (0.3% of the serving) may hang by less than a tenth of `min_thickness`, or only by
+  walls that are each thinner than that. One such wall beside a hole does no harm.
 - A serving that's riddled with supports, with over 10,000 ways to tear between them, counts as too
   thin.
 - Each cut goes from edge to edge of one piece, across any holes, at a multiple of 15°. Level and

@@ -97,35 +97,10 @@ fn is_perforated(piece: Piece, thickness: F64) -> Bool {
   false
 }
 
-// If the wall between a hole and the ring is thinner than a thread, returns the ring as it would be
-// with that wall broken, so that it goes in and around the hole.
-fn break_wall(ring: [Point], hole: [Point], thread: F64) -> List<Point>? {
-  for corner, spot in hole {
-    for at in 0..ring.size {
-      door = geometry.edge(ring, at).nearest_to(spot)
-      if (door - spot).length() >= thread { continue }
-      around = (hole[corner..] + hole[..corner + 1]).reversed()
-      return ring[..at + 1] + [door] + around + [door] + ring[at + 1..]
-    }
-  }
-
-  none
-}
-
 // Looks for a bit that's joined on in theory, and would fall off on a plate.
 fn hangs_by_thread(piece: Piece, thread: F64) -> Bool {
-  var ring = piece.outer, holes = piece.holes, at = 0
-  while at < holes.size {
-    if break_wall(ring, holes[at], thread) is some(opened) {
-      ring = opened
-      _ = holes.remove(at)
-      at = 0  // The new edge may be close to a hole that was already passed.
-    } else {
-      at += 1
-    }
-  }
-
-  is_pinched(ring, thread, crumb_share * piece.area())
+  crumb = crumb_share * piece.area()
+  is_pinched(piece.outer, thread, crumb) or walls.can_crumble(piece, thread, crumb)
 }
 
 pub fn can_lift(piece: Piece, thickness: F64) -> Bool {
@@ -134,5 +109,4 @@ pub fn can_lift(piece: Piece, thickness: F64) -> Bool {
     and find_core(piece, thickness) is not none
     and not is_perforated(piece, thickness)
     and not walls.can_tear(piece, thickness, tip_share * piece.area())
-    and not walls.can_tear(piece, thread_share * thickness, crumb_share * piece.area())
 }

@@ -56,6 +56,12 @@ test "a corner can't hang by a thread, though one thin wall does no harm" {
   expect can_lift(Piece { ..block(60, 60), holes: [by_side] }, 20.0)
 }
 
+test "a long wall can't be as thin as a thread, even if it tapers" {
+  slot = [point(0.2, 20.0), point(15.0, 50.0), point(1.7, 80.0)]
+  expect not can_lift(Piece { ..block(60, 100), holes: [slot] }, 20.0)
+  expect can_lift(Piece { ..block(60, 100), holes: [slot] }, 15.0)
+}
+
 test "a neck may bend at a hole" {
   // The corner is 15% of the piece, and hangs by two walls of 9 mm that are square to each other.
   piece = Piece { ..block(60, 60), holes: [ring([(9, 24), (24, 9), (30, 24), (24, 30)])] }

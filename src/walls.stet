@@ -14,8 +14,9 @@ data Wall { from: Foot, to: Foot }
 // A tear so far. `area` is what it has swept, which becomes the area on its left once it's closed.
 data Tear { start: Foot, end: Foot, rings_met: List<Int>, width: F64, area: F64 }
 
-// Two edges count as parallel up to this slope.
-const parallel_slope = 0.01
+// What can tear: walls that are each thinner than `thickness`, and add up to less than `total`. Two
+// edges count as parallel up to this `slope`, and then have a wall at each end.
+data Weakness { thickness: F64, total: F64, slope: F64 }
 
 // A piece with more ways to tear than this is riddled with holes, and isn't searched any further.
 const max_tears = 10_000
@@ -37,17 +38,17 @@ fn corner_feet(rings: [List<Point>]) -> List<Foot> {
 }
 
 // Whether the ring comes no closer to the target on either side of this foot.
-fn Foot.is_closest(self, corners: [Point], target: Point) -> Bool {
+fn Foot.is_closest(self, corners: [Point], target: Point, slope: F64) -> Bool {
   if @offset > 0.0 { return true }
   toward = (target - @spot).normalize_or_zero()
   [corners.size - 1, 1].all(step => {
-    (corners[(@edge + step) % corners.size] - @spot).normalize_or_zero().dot(toward)
-      <= parallel_slope
+    (corners[(@edge + step) % corners.size] - @spot).normalize_or_zero().dot(toward) <= slope
   })
 }
 
-// Returns the walls that are thinner than `thickness`, in both directions.
-fn thin_walls(piece: Piece, rings: [List<Point>], thickness: F64) -> List<Wall> {
+// Returns the walls that are thin enough to tear, in both directions.
+fn thin_walls(piece: Piece, rings: [List<Point>], weakness: Weakness) -> List<Wall> {
+  Weakness { thickness, slope, .. } = weakness
   feet = corner_feet(rings)
   var found = List<Wall>()
   for from in feet {
@@ -63,8 +64,8 @@ fn thin_walls(piece: Piece, rings: [List<Point>], thickness: F64) -> List<Wall> 
 
       swept = corner.swept + sweep(corner.spot, spot)
       to = Foot { ..corner, offset: (spot - corner.spot).length(), spot, swept }
-      if from.is_closest(rings[from.ring], spot)
-          and to.is_closest(rings[to.ring], from.spot)
+      if from.is_closest(rings[from.ring], spot, slope)
+          and to.is_closest(rings[to.ring], from.spot, slope)
           and piece.covers(Segment { from: from.spot, to: spot }.middle()) {
         _ = found.push_unique(Wall { from, to })
         _ = found.push_unique(Wall { from: to, to: from })
@@ -102,13 +103,13 @@ fn Tear.parts(self, rings: [List<Point>], tip: F64) -> Bool {
   tip < left < whole - tip
 }
 
-// Whether walls that add up to less than `thickness` are all that join two parts larger than `tip`.
-pub fn can_tear(piece: Piece, thickness: F64, tip: F64) -> Bool {
+// Whether two parts larger than `tip` are joined only by weak walls.
+fn has_tear(piece: Piece, weakness: Weakness, tip: F64) -> Bool {
   if piece.holes.is_empty() { return false }
 
   // The holes are reversed, so that every ring has the cake on its left.
   rings = [piece.outer] + piece.holes.map(hole => hole.reversed())
-  walls = thin_walls(piece, rings, thickness)
+  walls = thin_walls(piece, rings, weakness)
   var tears = walls.map(wall => {
     Tear { start: wall.from, end: wall.from, rings_met: [], width: 0.0, area: 0.0 }.through(
       wall, rings,
@@ -120,7 +121,7 @@ pub fn can_tear(piece: Piece, thickness: F64, tip: F64) -> Bool {
     for wall in walls {
       if wall.from.ring != tear.end.ring or tear.rings_met.has(wall.to.ring) { continue }
       longer = tear.through(wall, rings)
-      if longer.width >= thickness { continue }
+      if longer.width >= weakness.total { continue }
       if longer.end.ring != longer.start.ring {
         tears.push(longer)
       } else if longer.parts(rings, tip) {
@@ -130,4 +131,15 @@ pub fn can_tear(piece: Piece, thickness: F64, tip: F64) -> Bool {
   }
 
   true
+}
+
+// Whether walls that add up to less than `thickness` are all that join two parts larger than `tip`.
+pub fn can_tear(piece: Piece, thickness: F64, tip: F64) -> Bool {
+  has_tear(piece, Weakness { thickness, total: thickness, slope: 0.01 }, tip)
+}
+
+// Whether more than a crumb would come loose if every wall that's thinner than a thread gave way.
+// That may be a long wall itself, even if it tapers.
+pub fn can_crumble(piece: Piece, thread: F64, crumb: F64) -> Bool {
+  has_tear(piece, Weakness { thickness: thread, total: F64.infinity(), slope: 0.05 }, crumb)
 }
