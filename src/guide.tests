@@ -10,6 +10,13 @@ test "tiers share the servings by volume, and not by area" {
   expect counts(Order { guests: 24, tiers: [round_tier(15, 10), round_tier(30, 5)] }) == [8, 16]
 }
 
+test "each serving of a round cake is its share of the whole circle" {
+  [division] =
+    Guide(Order { guests: 60, tiers: [round_tier(30, 7)] }).divisions else panic("there's one slab")
+  share = pi * 150.0 * 150.0 / 60.0
+  expect division.layout.servings.all(serving => serving.area().is_near(share, 0.000_1 * share))
+}
+
 test "each digit is cut by itself" {
   guide = Guide(Order { guests: 24, tiers: [numeral_tier("69", 30)] })
   expect guide.tier(0).map(division => division.layout.servings.size) == [12, 12]
