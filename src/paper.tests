@@ -154,6 +154,41 @@ pub fn Tint.area(self) -> F64 {
   signed_area(@rings[0]).abs() - @rings[1..].sum(hole => signed_area(hole).abs())
 }
 
+// Returns the signed area between a stroke and the arc of the disc that lies over it.
+fn Disc.bulge(self, stroke: Stroke) -> F64 {
+  (x, y) = (stroke.from.0 - @center.0, stroke.from.1 - @center.1)
+  (u, v) = (stroke.to.0 - @center.0, stroke.to.1 - @center.1)
+  (@radius * @radius * (x * v - y * u).atan2(x * u + y * v) - (x * v - y * u)) / 2.0
+}
+
+// Whether the stroke is a side of a polygon that's drawn for this disc.
+fn Disc.is_drawn_by(self, stroke: Stroke) -> Bool {
+  reach = distance(stroke.from, @center)
+  reach.is_near(distance(stroke.to, @center), 0.005) and reach.is_near(@radius, 0.015 * @radius)
+}
+
+// A page has only straight lines, but a round cake and a support's hole are circles. Returns each
+// colored shape's area on the cake itself, whose edges follow these discs.
+pub fn PrintedTier.true_areas(self, discs: [Disc]) -> List<F64> {
+  rims = discs.map(disc => (disc, @outline.filter(side => disc.is_drawn_by(side))))
+  @tints.map(tint => {
+    areas = tint.rings.map(ring => {
+      var area = signed_area(ring)
+      for edge in joining(ring) {
+        for (disc, sides) in rims {
+          if sides.any(side => side.gap(edge.from) + side.gap(edge.to) < 0.003) {
+            area += disc.bulge(edge)
+          }
+        }
+      }
+
+      area.abs()
+    })
+
+    areas[0] - areas[1..].sum()
+  })
+}
+
 pub fn Tint.edges(self) -> List<Stroke> { @rings.flat_map(ring => joining(ring)) }
 
 fn Stroke.moved(self, move: fn(Spot) -> Spot) -> Stroke {

@@ -45,13 +45,33 @@ fn check_tints(tier: PrintedTier, thickness: F64) {
   }
 }
 
+// Returns the circles that were ordered, as they lie on the template.
+fn circles(tier: Tier, printed: PrintedTier) -> List<Disc> {
+  middle = paper.span(printed.outline).at(0.5)
+  var discs = tier.supports.map(support => Disc {
+    center: (middle.0 + in_millimetres(support.x), middle.1 - in_millimetres(support.y)),
+    radius: in_millimetres(support.diameter) / 2.0,
+  })
+
+  if tier.outline is :round(round) {
+    discs.push(Disc { center: middle, radius: in_millimetres(round.diameter) / 2.0 })
+  }
+
+  discs
+}
+
 fn check_servings(order: Order, tiers: [PrintedTier]) {
   thickness = in_millimetres(order.min_thickness)
   var volumes = List<F64>()
   for at, tier in tiers {
     check_tints(tier, thickness)
     expect not tier.tints.any(tint => breaks.would_break(tint, thickness))
-    volumes.append(tier.tints.map(tint => tint.area() * in_millimetres(order.tiers[at].height)))
+
+    // What a guest gets from the real cake is what the template shows.
+    for serving, area in tier.true_areas(circles(order.tiers[at], tier)) {
+      expect tier.tints[serving].area().is_near(area, print_error * area)
+      volumes.push(area * in_millimetres(order.tiers[at].height))
+    }
   }
 
   expect volumes.size == order.guests
@@ -111,13 +131,10 @@ fn check_full_size(tier: Tier, printed: PrintedTier) {
 // Each support is marked where the baker put it, in a hole of its own size.
 fn check_supports(tier: Tier, printed: PrintedTier) {
   expect printed.crosses.size == tier.supports.size
-  middle = paper.span(printed.outline).at(0.5)
-  for at, support in tier.supports {
-    center = (middle.0 + in_millimetres(support.x), middle.1 - in_millimetres(support.y))
+  for at, disc in circles(tier, printed)[..tier.supports.size] {
+    Disc { center, radius } = disc
     expect paper.distance(printed.crosses[at], center) < 0.01
     expect not paper.surround(printed.outline, center)
-
-    radius = in_millimetres(support.diameter) / 2.0
     expect printed.outline.all(edge => edge.gap(center) > 0.99 * radius)
     expect printed.outline.count(edge => edge.gap(center) < radius) >= 16
   }
@@ -208,6 +225,12 @@ fn with_dowel(shape: Shape, length: Length, x: Offset, y: Offset) -> Tier {
 test "a support by the edge doesn't cut a corner off its serving" {
   one = Tier { outline: outline(1, 15, none), height: 5 }
   check(Order { guests: 15, tiers: [with_dowel(7, 15.63, 3, 0), one], tolerance_percent: 25 })
+}
+
+test "the servings around a wide pillar are equal on the real cake" {
+  pillar = Support { x: 0, y: 2, diameter: 12 }
+  heart = Tier { outline: outline(10, 24, none), height: 7, supports: [pillar] }
+  check(Order { guests: 21, tiers: [heart], tolerance_percent: 0.1 })
 }
 
 test "a very short cut isn't hidden by its number" {
