@@ -26,6 +26,8 @@
 ## Other rules
 - Each digit of a numeral is a cake of its own. A tier's digits stand in a row, 8% of their length
   apart, and supports are measured from the middle of that row.
+- A round cake and a support's hole are true circles. They're drawn with straight edges, and with
+  more of those for smaller servings, so that the tolerance holds on the cake itself.
 - Every tier and digit is served, so an order with fewer guests than those is refused.
 - A support has to be wholly inside the cake and clear of the others. It goes right through its tier.
 - A serving can be lifted if a circle of `min_thickness` fits in it, and it has no narrower neck with

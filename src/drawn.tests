@@ -55,8 +55,8 @@ fn stroke_width(shape: Outline) -> F64 {
   }
 }
 
-fn has_room_for_supports(tier: Tier) -> Bool {
-  _ = slabs.of(Order { guests: 1, tiers: [tier] }) catch MisplacedSupport(_) { return false }
+fn has_room_for_supports(order: Order) -> Bool {
+  _ = slabs.of(order) catch MisplacedSupport(_) { return false }
   true
 }
 
@@ -69,7 +69,7 @@ fn is_roomy(order: Order, tier: Tier, serving_volume: F64) -> Bool {
     tier.supports.map(each => Support { ..each, diameter: each.diameter + order.min_thickness })
   serving_volume / in_millimetres(tier.height) >= 3.0 * (thickness + hole).powi(2)
     and stroke_width(tier.outline) - hole >= 1.6 * thickness
-    and has_room_for_supports(Tier { ..tier, supports: padded })
+    and has_room_for_supports(Order { ..order, tiers: [Tier { ..tier, supports: padded }] })
 }
 
 fn check_refusal(order: Order, reason: Refusal) {
@@ -116,7 +116,7 @@ data Sketch { shape: Shape, length: Across, width: Across?, height: Height, supp
 type Sketches = List<Sketch> where it.size <= 3
 
 // Keeps those of the sketch's supports that stand in the cake.
-fn Sketch.tier(self) -> Tier {
+fn Sketch.tier(self, guests: Party, min_thickness: Thickness) -> Tier {
   var tier = Tier { outline: outline(@shape, @length, @width), height: @height }
   for (x, y, diameter) in @supports {
     tier.supports.push(Support {
@@ -125,7 +125,9 @@ fn Sketch.tier(self) -> Tier {
       diameter,
     })
 
-    if not has_room_for_supports(tier) { _ = tier.supports.pop() }
+    if not has_room_for_supports(Order { guests, tiers: [tier], min_thickness }) {
+      _ = tier.supports.pop()
+    }
   }
 
   tier
@@ -138,7 +140,12 @@ test "a cake of one tier gets a fair guide, or a fair refusal" (
   min_thickness: Thickness,
 ) {
   set_time_limit(120s)
-  check(Order { guests, tiers: [sketch.tier()], tolerance_percent, min_thickness })
+  check(Order {
+    guests,
+    tiers: [sketch.tier(guests, min_thickness)],
+    tolerance_percent,
+    min_thickness,
+  })
 }
 
 test "a cake of several tiers gets a fair guide, or a fair refusal" (
@@ -149,6 +156,7 @@ test "a cake of several tiers gets a fair guide, or a fair refusal" (
   min_thickness: Thickness,
 ) {
   set_time_limit(120s)
-  tiers = [top.tier()] + others.map(sketch => sketch.tier())
+  tiers =
+    [top.tier(guests, min_thickness)] + others.map(sketch => sketch.tier(guests, min_thickness))
   check(Order { guests, tiers, tolerance_percent, min_thickness })
 }

@@ -1,6 +1,7 @@
 // Points, segments and rings on the top of a cake. Lengths are in millimetres, and y points up.
 //
 // A ring is a closed polygon, given as its corners in counterclockwise order.
+import math { tau }
 import vectors
 
 pub type Point = vectors.Vec2<F64>
@@ -15,6 +16,22 @@ pub fn point(x: F64, y: F64) -> Point { vectors.vec2(x, y) }
 // Returns the unit vector at this angle, counterclockwise from the x axis.
 pub fn heading(degrees: F64) -> Point {
   point(degrees.to_radians().cos(), degrees.to_radians().sin())
+}
+
+// Returns a ring that stands in for a circle, with the same area, width and length. It strays to
+// both sides of the circle, and along any stretch it gains or loses no more area than `leeway`.
+pub fn circle(center: Point, radius: F64, leeway: F64) -> List<Point> {
+  // An edge that turns by t radians loses 0.016 r² t³ in its middle, and gains that at its ends.
+  widest_turn = (leeway / (0.016 * radius * radius)).cbrt()
+  quarter = (tau / 4.0 / widest_turn).ceil().to_int() else panic("there's some leeway")
+  corner_count = 4 * max(4, quarter)
+
+  turn = tau / F64(corner_count)
+  reach = radius * (turn / turn.sin()).sqrt()
+  start = (radius / reach).acos()
+  List.filled_by(corner_count, corner => {
+    center + heading((start + turn * F64(corner)).to_degrees()).scale(reach)
+  })
 }
 
 pub fn Segment.length(self) -> F64 { (@to - @from).length() }

@@ -1,8 +1,7 @@
 // Turns an order into a guide, or says why there can't be one.
-import math { pi }
 import ./fairness { Division }
 import ./layout { Layout }
-import ./order { Order, Tenths, millimetres }
+import ./order { Length, Order, Tenths, millimetres }
 import ./portions
 import ./sharing
 import ./slabs { Slab, Volume }
@@ -23,12 +22,13 @@ pub type Refusal =
   | too_small                       // the servings are too thin however they're cut
   | too_thin(tier: Int)             // no layout was found for this tier's share
 
-// Misplacing the cuts changes the ratio between two servings by less than this.
+// Misplacing the cuts, and drawing circles with straight edges, change the ratio between two
+// servings by less than this.
 const placement_error = 10.0 * portions.precision
 
 // No slab has more servings than this, since each has to hold a circle of the least thickness.
-fn capacity(slab: Slab, thickness: F64) -> Int {
-  (slab.top.area() / (pi * thickness * thickness / 4.0)).to_int() else panic("a cake is finite")
+fn capacity(slab: Slab, thickness: Length) -> Int {
+  (slab.top.area() / slabs.circle_area(thickness)).to_int() else panic("a cake is finite")
 }
 
 fn is_within_tolerance(ratio: F64, order: Order) -> Bool {
@@ -50,7 +50,9 @@ fn divide(order: Order, cakes: [Slab]) -> List<Division> {
 
   thickness = millimetres(order.min_thickness)
   if order.guests < cakes.size { fail Refusal.too_few_guests(cakes.size) }
-  if order.guests > cakes.sum(slab => capacity(slab, thickness)) { fail Refusal.too_small }
+  if order.guests > cakes.sum(slab => capacity(slab, order.min_thickness)) {
+    fail Refusal.too_small
+  }
 
   volumes = cakes.map(slab => slab.volume_of(slab.top))
   var limits: List<Int> = List.filled(cakes.size, order.guests)
@@ -69,7 +71,7 @@ fn divide(order: Order, cakes: [Slab]) -> List<Division> {
       invariant identical(divisions.map(division => division.slab), cakes[..at])
       invariant divisions.sum(division => division.layout.servings.size) == counts[..at].sum()
 
-      found = if counts[at] > capacity(slab, thickness) {
+      found = if counts[at] > capacity(slab, order.min_thickness) {
         none
       } else {
         layouts.get((at, counts[at])) else layout.find(slab.top, counts[at], thickness)

@@ -1,3 +1,4 @@
+import math { pi }
 import ./order { Support, Tier }
 import ./samples { numeral_tier, round_tier }
 

@@ -29,7 +29,7 @@ test "the baker is told how the servings are shared" with scenarios {
       stdout: """
         26 servings, within 5.0% of each other (tolerance 10%)
           tier 1: 5 servings of about 353 ml
-          tier 2: 21 servings of about 336 ml
+          tier 2: 21 servings of about 337 ml
 
         """,
     }

@@ -6,7 +6,7 @@ import ./geometry { Bounds, Point, point }
 import ./order { Length, Outline, millimetres }
 import ./piece { Piece }
 
-// A curve becomes straight edges that each turn this far. A circle loses 0.13% of its area by it.
+// A curve of the heart or a digit becomes straight edges that each turn this far.
 const degrees_per_edge = 5.0
 
 // The space between two digits, as a share of their length.
@@ -105,12 +105,15 @@ pub spec fn cake_count(outline: Outline) -> Int {
   if outline is :numeral(numeral) { numeral.digits.size } else { 1 }
 }
 
-// Returns a tier's cakes, centered on the origin.
-pub fn cakes(outline: Outline) -> List<Piece> {
+// Returns a tier's cakes, centered on the origin. A round one follows its circle to within
+// `leeway`, which is an area.
+pub fn cakes(outline: Outline, leeway: F64 = 0.01) -> List<Piece> {
   claim result.size == cake_count(outline) and result.size >= 1
 
   match outline {
-    :round(round) => [sized(Piece { outer: ellipse((0, 0), (50, 50)) }, round.diameter, none)]
+    :round(round) => [
+      Piece { outer: geometry.circle(point(0.0, 0.0), millimetres(round.diameter) / 2.0, leeway) },
+    ]
     :heart(size) => [sized(heart(), size.length, size.width)]
     :numeral(numeral) => side_by_side(
       numeral.digits.bytes.map(name => sized(digit(name), numeral.length, numeral.width)),

@@ -9,7 +9,7 @@ fn is_convex(ring: [Point]) -> Bool {
 
 test "a round cake has the area of its circle" {
   [cake] = cakes(:round(Round { diameter: 20 })) else panic("it's one cake")
-  expect 0.998 < cake.area() / (pi * 100.0 * 100.0) <= 1.0
+  expect cake.area().is_near(pi * 100.0 * 100.0, 1e-6)
 }
 
 test "every shape is one piece of the size ordered, with convex holes" {

@@ -1,7 +1,7 @@
 // The cake as the knife meets it: each tier on its own, with its supports pulled out.
-import math { tau }
+import math { pi }
 import ./geometry { Point, point }
-import ./order { Order, Support, Tier, millimetres }
+import ./order { Length, Order, Support, Tier, millimetres }
 import ./outlines
 import ./piece { Piece }
 
@@ -15,7 +15,18 @@ pub data Slab { tier: Int, top: Piece, height: F64 }
 // A support that isn't wholly in the cake, or that overlaps another. Both are counted from 0.
 pub data MisplacedSupport { tier: Int, support: Int }
 
-const hole_corners = 16
+// Drawing a circle with straight edges moves no more than this share of a serving.
+const drawing_error = 0.000_01
+
+pub fn circle_area(diameter: Length) -> F64 { pi * millimetres(diameter).powi(2) / 4.0 }
+
+// Returns the area by which a tier's circles may be off. Its servings are smallest if it feeds all
+// of the guests, and none that's under the least thickness is served.
+fn leeway_for(tier: Tier, order: Order) -> F64 {
+  area = outlines.cakes(tier.outline).sum(cake => cake.area())
+    - tier.supports.sum(support => circle_area(support.diameter))
+  drawing_error * max(area / F64(order.guests), circle_area(order.min_thickness))
+}
 
 pub fn millilitres(volume: Volume) -> F64 { F64(volume) / 1e9 }
 
@@ -26,18 +37,12 @@ pub fn Slab.volume_of(self, part: Piece) -> Volume {
 }
 
 // Makes the support's hole in the cake that it stands in. Returns false if there's no room for it.
-fn pull_out(support: Support, edit cakes: [Piece]) -> Bool {
+fn pull_out(support: Support, leeway: F64, edit cakes: [Piece]) -> Bool {
   center = point(millimetres(support.x), millimetres(support.y))
-
-  // The hole's corners are a little outside the circle, so that the two have the same area.
-  turn = tau / F64(hole_corners)
-  radius = millimetres(support.diameter) / 2.0 * (turn / turn.sin()).sqrt()
-
-  at = cakes.find_where(cake => cake.depth_at(center) > radius) else return false
-  cakes[at].holes.push(List.filled_by(hole_corners, corner => {
-    center + geometry.heading((turn * F64(corner)).to_degrees()).scale(radius)
-  }))
-
+  hole = geometry.circle(center, millimetres(support.diameter) / 2.0, leeway)
+  reach = (hole[0] - center).length()
+  at = cakes.find_where(cake => cake.depth_at(center) > reach) else return false
+  cakes[at].holes.push(hole)
   true
 }
 
@@ -57,9 +62,12 @@ pub fn of(order: Order) -> List<Slab> {
 
   var slabs = List<Slab>()
   for index, tier in order.tiers {
-    var cakes = outlines.cakes(tier.outline)
+    leeway = leeway_for(tier, order)
+    var cakes = outlines.cakes(tier.outline, leeway)
     for at, support in tier.supports {
-      if not pull_out(support, edit cakes) { fail MisplacedSupport { tier: index, support: at } }
+      if not pull_out(support, leeway, edit cakes) {
+        fail MisplacedSupport { tier: index, support: at }
+      }
     }
 
     slabs.append(cakes.map(top => Slab { tier: index, top, height: millimetres(tier.height) }))
