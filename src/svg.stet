@@ -50,3 +50,10 @@ test "a line shrinks to fit its column, and more so in capitals" {
   expect column.line(0.0, 6.0, "bolo".repeat(5)).text().contains(`font-size="5"`)
   expect column.line(0.0, 6.0, "BOLO".repeat(5)).text().contains(`font-size="3.31`)
 }
+
+test "a line of emoji shrinks to fit its column" {
+  line = Column { center: 50.0, width: 50.0 }.line(0.0, 6.0, "🎈".repeat(10))
+  (_, some(rest)) = line.text().cut_text(`font-size="`) else panic("it has a size")
+  size = rest.cut('"').0.to_float() else panic("a size is a number")
+  expect 10.0 * 1.25 * size <= 50.0  // An emoji is 1.25 times as wide as its font size.
+}
