@@ -19,3 +19,41 @@ test "a crowded card is printed larger" {
   card = draw(Guide(Order { guests: 170, tiers: [round_tier(60, 5)] }), :pt)
   expect card.contains(`viewBox="0 0 105 148"`) and card.contains(`width="115.`)
 }
+
+// How wide characters print in the title's font, Liberation Serif Bold, as a share of its size.
+// These were measured in a browser.
+const printed_widths: List<(Text, F64)> = [
+  (" ,.", 0.25),
+  ("ilí'", 0.28),
+  ("fjt!-", 0.34),
+  ("Iscerzçéê", 0.45),
+  ("0123456789?Jagovxyáãõó", 0.5),
+  ("Sbdhknpquú", 0.56),
+  ("FPBELTZÉ", 0.67),
+  ("ACDNRUVXYwÃÇæ", 0.73),
+  ("GHKOQÕ", 0.78),
+  ("&m❤", 0.84),
+  ("@M", 0.95),
+  ("%WÆ—…", 1.0),
+  ("🎂🎈", 1.25),
+]
+
+type Pick = Int where 0 <= it <= 99
+type Run = Int where 1 <= it <= 40
+type Runs = List<(Pick, Run)> where 1 <= it.size <= 6
+
+test "any title is printed inside the card's border" (runs: Runs) {
+  characters =
+    printed_widths.flat_map(((group, width)) => group.char_list().map(each => (each, width)))
+  var title = "A", width = 0.73
+  for (pick, count) in runs {
+    (character, advance) = characters[pick % characters.size]
+    title.add("{character}".repeat(count))
+    width += advance * F64(count)
+  }
+
+  card = draw(Guide(Order { title, guests: 1, tiers: [round_tier(10, 5)] }), :pt)
+  (_, some(rest)) = card.cut_text(`font-size="`) else panic("the title comes first")
+  size = rest.cut('"').0.to_float() else panic("a size is a number")
+  expect width * size < 97.0
+}
