@@ -6,12 +6,15 @@ import ./geometry { Point }
 // A line of text is centered on `center`, and shrinks if it would be wider than `width`.
 pub data Column { center: F64, width: F64 }
 
-// Guesses a text's width at a font size of 1. Only small letters, digits and spaces count as
-// narrow.
-fn text_width(text: Str) -> F64 {
-  text.char_list()
-    .sum(character => if character is 'a'..='z' | '0'..='9' | ' ' { 0.53 } else { 0.8 })
+// Guesses a character's width at a font size of 1. Anything unfamiliar may be as wide as an emoji.
+table width_of(character: Char) -> F64 {
+  'm' or 'w' or 'M' or 'W' or '@' or '%' or 'Æ' => 1.0
+  'a'..='z' or '0'..='9' or ' ' => 0.53
+  '!'..='ÿ'                     => 0.8
+  else                          => 1.3
 }
+
+fn text_width(text: Str) -> F64 { text.char_list().sum(character => width_of(character)) }
 
 pub fn Column.line(self, y: F64, size: F64, text: Str) -> Html {
   if text.is_empty() { return "" }
