@@ -43,6 +43,8 @@ test "the baker is told why no layout passes" with scenarios {
       == refused("each one tried for tier 1 has a piece too thin to lift (under 2 cm). {advice}")
     expect run_order(500, [round(10)])
       == refused("the cake has no room for 500 servings 2 cm thick. {advice}")
+    expect run_order(1, [round(1)])
+      == refused("the cake has no room for 1 serving 2 cm thick. {advice}")
     expect run_order(1, [round(10), round(20)])
       == refused("each tier or digit needs a guest of its own, so this cake is for at least 2.")
     expect run_order(9, [round(20), round(20)]) == refused(
