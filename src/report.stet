@@ -35,7 +35,7 @@ pub fn refusal(reason: Refusal, order: Order) -> Text {
       "the tiers or digits can't share {order.guests} servings evenly enough. "
         + "Try other sizes or another number of guests{remedy}."
     }
-    :too_small => "the cake has no room for {order.guests} servings {thickness} cm thick. {advice}"
+    :too_small => "the cake has no room for {order.guests.with_noun("serving", "servings")} {thickness} cm thick. {advice}"
     :too_thin(tier) => "each one tried for tier {tier + 1} has a piece too thin to lift (under {thickness} cm). {advice}"
   }
 }
