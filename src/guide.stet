@@ -1,6 +1,7 @@
 // Turns an order into a guide, or says why there can't be one.
 import ./fairness { Division }
 import ./layout { Layout }
+import ./lifting
 import ./order { Length, Order, Tenths, millimetres }
 import ./portions
 import ./sharing
@@ -15,6 +16,20 @@ pub type Guide { pub readonly order: Order, pub readonly divisions: List<Divisio
 
   // There's a serving for each guest, and none over.
   claim @divisions.sum(division => division.layout.servings.size) == @order.guests
+
+  // No guest gets more than the tolerance over another, whichever tiers they're served from.
+  claim every mine in fairness.serving_volumes(@divisions) {
+    every yours in fairness.serving_volumes(@divisions) {
+      (yours - mine) * 1000 <= mine * @order.tolerance_percent.units
+    }
+  }
+
+  // No guest is handed a serving that's in pieces, or too thin for the baker's own limit.
+  claim every division in @divisions {
+    every serving in division.layout.servings {
+      serving.is_connected() and lifting.can_lift(serving, millimetres(@order.min_thickness))
+    }
+  }
 
 pub type Refusal =
   | too_few_guests(slab_count: Int)
