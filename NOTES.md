@@ -12,6 +12,13 @@
 - **Is a serving too thin where it could tear around a support's hole?** We say that it is if the
   walls on the way add up to less than the least thickness, even where the tear has to bend. That
   refuses some crowded cakes with large supports.
+- **Is a long, tapering serving too thin?** We allow it if it has a core and no neck, as a slim wedge
+  of a round cake does. So a 23 cm "40" for 34 has a wedge that's 10 cm long and narrows to 4 mm. A
+  limit on a tail's length would rule that out, and refuse more crowded cakes.
+- **How hard should the search try before it refuses?** It gives up within seconds for a party cake.
+  With supports of 1 to 3 cm and servings of 9 to 15 cm², it refuses about four orders in ten, and
+  some of those can be cut: a 28 cm 3 with a 1.5 cm dowel at (7, 5) is refused for 17 guests, but not
+  for 16 or 18. Four times the effort saves about one refusal in eight.
 - **How is an outline given?** By a shape and its size. The heart and the digits are our own
   drawings, so a cake from a tin of another shape has to be trimmed to the template.
 
@@ -39,6 +46,7 @@
 - Each cut goes from edge to edge of one piece, across any holes, at a multiple of 15°. Level and
   upright cuts are preferred, so a round cake is usually cut in rows and not in wedges.
 - If a tier's share is too thin, other tiers take more servings, as far as the tolerance allows.
+- A refusal as too thin names the first tier whose share was too thin. A later one may be too.
 - A sharing needs 0.01% to spare, so one that's exactly at the tolerance is refused, and the baker is
   told the tolerance that it needs.
 - Cuts are numbered from 1 in each tier. The same order always gives the same guide.

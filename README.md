@@ -15,8 +15,10 @@ That saves two files in the folder, in Portuguese, or in English with `--languag
 - **card.svg** shows the cutting order, on an A6 panel for each tier.
 
 It exits with 1 if no layout passes, and says why and what to try. It exits with 2 for a mistake in
-the order, and with 3 if the guide can't be saved. A party cake takes under a second, and 10,000
-servings take about 20 s. Refusing a large cake that nearly fits can take a few minutes.
+the order, and with 3 if the guide can't be saved or its summary can't be printed.
+
+A party cake takes under a second, and 10,000 servings take about half a minute. Refusing a large cake
+that nearly fits can take a few minutes.
 
 ## The order
 Lengths are in centimetres, from 0.1 to 1000, with up to two decimal places.
@@ -70,11 +72,13 @@ wouldn't see a mistake in those. The tests below are there for that.
 **Only tested,** on fixed orders and on drawn ones with up to four tiers and 48 guests. The tests
 read the SVG files back with models that call none of the program.
 - The printed cuts can be made in their order, and give as many pieces as there are guests. Those
-  are found by flooding a grid, and measured against the tolerance to within 0.02%.
+  are found by flooding a grid, and measured against the tolerance to within 0.02%, with a round
+  cake and each support taken as a true circle.
 - Each printed serving has a core, and no neck or thread. The model of necks looks only where two
   edges come closest, so a long tapering tail is judged by the program alone.
 - Each number sits on its own cut or points at it, clear of the other cuts and numbers.
 - The template is full size, with the supports where they were ordered, and the card shows the same.
+- A title stays inside the card's border, going by the widths of one font.
 - A refusal for too few guests, too many, or uneven shares is right, and the tolerance that it
   advises is the least that shares the servings.
 - A roomy cake isn't refused as too thin. With no supports and the usual thickness, that's servings
@@ -82,4 +86,5 @@ read the SVG files back with models that call none of the program.
 - The sharing is the most even one, servings are compact, and the same order gives the same guide.
 
 The search for a layout isn't exhaustive, so it may refuse a cake that could have been cut. That's
-likeliest when a support is large beside the servings, since it doesn't aim its cuts at the holes.
+likeliest when there are supports and the servings are small, even with an ordinary dowel, since it
+doesn't aim its cuts at the holes.
