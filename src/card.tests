@@ -1,5 +1,6 @@
 import ./order { Order, Support, Tier }
-import ./samples { round_tier }
+import ./paper
+import ./samples { outline, round_tier }
 
 test "each tier has an A6 panel, with the steps that it needs" {
   bottom = Tier { ..round_tier(30, 10), supports: [Support { x: 0, y: 0, diameter: 1 }] }
@@ -18,6 +19,16 @@ test "a cake for one or two has no order to follow" {
 test "a crowded card is printed larger" {
   card = draw(Guide(Order { guests: 170, tiers: [round_tier(60, 5)] }), :pt)
   expect card.contains(`viewBox="0 0 105 148"`) and card.contains(`width="115.`)
+}
+
+test "a cut's number isn't printed over a thin dowel's cross" {
+  dowel = Support { x: 0, y: 0, diameter: 0.5 }
+  three = Tier { outline: outline(3, 40, 31), height: 7, supports: [dowel] }
+  [panel] = paper.read(draw(Guide(Order { guests: 55, tiers: [three] }), :pt))
+    else panic("there's one tier")
+  expect panel.labels.all(label => {
+    paper.distance(label.disc.center, panel.crosses[0]) > label.disc.radius
+  })
 }
 
 // How wide characters print in the title's font, Liberation Serif Bold, as a share of its size.
