@@ -90,6 +90,7 @@ fn check_order(tier: PrintedTier) {
 
 // The numbers run from 1, and each sits on the cut that it names, or points at it from close by. It
 // doesn't hide the whole of that cut, no other cut runs under it, and no other number covers it.
+// Nor does it cover the middle of a support's cross.
 fn check_numbers(tier: PrintedTier) {
   expect tier.labels.map(label => label.text) == List.filled_by(tier.cuts.size, at => "{at + 1}")
   for at, label in tier.labels {
@@ -98,6 +99,7 @@ fn check_numbers(tier: PrintedTier) {
     expect named.gap(label.marks) < 0.01 and paper.distance(label.marks, center) < 4.0 * radius
     expect [named.from, named.to].any(end => paper.distance(end, center) > radius)
     expect tier.cuts.all(cut => cut == named or cut.gap(center) > radius)
+    expect tier.crosses.all(cross => paper.distance(cross, center) > radius)
     expect tier.labels[..at].all(other => {
       paper.distance(other.disc.center, center) >= other.disc.radius + radius
     })
@@ -231,6 +233,13 @@ test "the servings around a wide pillar are equal on the real cake" {
   pillar = Support { x: 0, y: 2, diameter: 12 }
   heart = Tier { outline: outline(10, 24, none), height: 7, supports: [pillar] }
   check(Order { guests: 21, tiers: [heart], tolerance_percent: 0.1 })
+}
+
+test "a heart's numbers keep off its four dowels" {
+  set_time_limit(120s)
+  places: List<(Offset, Offset)> = [(5, 5), (5, -5), (-5, 5), (-5, -5)]
+  supports = places.map(((x, y)) => Support { x, y, diameter: 0.8 })
+  check(Order { guests: 54, tiers: [Tier { outline: outline(10, 26, 22), height: 7, supports }] })
 }
 
 test "a very short cut isn't hidden by its number" {
