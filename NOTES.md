@@ -50,8 +50,9 @@
 - A sharing needs 0.01% to spare, so one that's exactly at the tolerance is refused, and the baker is
   told the tolerance that it needs.
 - Cuts are numbered from 1 in each tier. The same order always gives the same guide.
-- A cut's number sits on the cut, clear of the other cuts and numbers. If the cut is too short or
-  too crowded for that, the number stands beside it and points at its middle.
+- A cut's number sits on the cut, clear of the other cuts and numbers and of the middle of each
+  support. If the cut is too short or too crowded for that, the number stands beside it and points
+  at its middle.
 - The card grows beyond A6 if its numbers would be too small to read, as with more than about 140
   servings in a round tier, or with many digits.
 - An unknown field in an order is refused.

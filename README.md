@@ -76,7 +76,7 @@ read the SVG files back with models that call none of the program.
   cake and each support taken as a true circle.
 - Each printed serving has a core, and no neck or thread. The model of necks looks only where two
   edges come closest, so a long tapering tail is judged by the program alone.
-- Each number sits on its own cut or points at it, clear of the other cuts and numbers.
+- Each number sits on its own cut or points at it, clear of other cuts, numbers and supports.
 - The template is full size, with the supports where they were ordered, and the card shows the same.
 - A title stays inside the card's border, going by the widths of one font.
 - A refusal for too few guests, too many, or uneven shares is right, and the tolerance that it

@@ -11,7 +11,7 @@ const steps = 9
 // The space that's kept around a badge, as a share of its radius.
 const padding = 0.05
 
-// What a badge has to keep off: the cuts, and the badges so far with their pointers.
+// What a badge has to keep off: the cuts, the supports, and the badges so far with their pointers.
 data Crowd { lines: List<Segment>, centers: List<Point>, radius: F64 }
 
 // Returns the radius of the largest badge that would fit here, up to twice the real one.
@@ -73,8 +73,9 @@ fn beside_cut(cut: Segment, crowd: Crowd) -> Badge {
 }
 
 // Returns a badge of this radius for each of a tier's cuts, in order.
-pub fn place(tops: [Piece], cuts: [Segment], radius: F64) -> List<Badge> {
-  var badges = List<Badge>(), crowd = Crowd { lines: copy cuts, centers: [], radius }
+pub fn place(tops: [Piece], cuts: [Segment], supports: [Point], radius: F64) -> List<Badge> {
+  dots = supports.map(center => Segment { from: center, to: center })
+  var badges = List<Badge>(), crowd = Crowd { lines: cuts + dots, centers: [], radius }
   for cut in cuts {
     top = tops.min_by(top => geometry.distance_to_ring(top.outer, cut.middle()))
       else panic("a tier has a slab")

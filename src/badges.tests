@@ -4,7 +4,7 @@ import ./samples { block, frame }
 const across = Segment { from: point(0.0, 45.0), to: point(90.0, 45.0) }
 
 fn spots(top: Piece, cuts: List<Segment>) -> List<Point> {
-  place([top], cuts, 4.0).map(badge => badge.center)
+  place([top], cuts, [], 4.0).map(badge => badge.center)
 }
 
 test "a number sits in the middle of its cut" {
@@ -20,7 +20,7 @@ test "a number keeps away from junctions and holes" {
 test "a number that would hide its cut points at it from the side" {
   low = Segment { from: point(0.0, 5.0), to: point(90.0, 5.0) }
   stub = Segment { from: point(30.0, 5.0), to: point(30.0, 0.0) }
-  [long, short] = place([block(90, 90)], [low, stub], 4.0) else panic("there are two cuts")
+  [long, short] = place([block(90, 90)], [low, stub], [], 4.0) else panic("there are two cuts")
   expect long.tip == none and short.tip == point(30.0, 2.5)
   expect low.distance_to(short.center) > 4.0 and stub.distance_to(short.center) > 4.0
   expect not low.crosses(Segment { from: short.center, to: stub.middle() })

@@ -62,7 +62,7 @@ fn numbered(view: View, badge: Badge, label: Text) -> Html {
 fn support_marks(guide: Guide, tier: Int, view: View) -> List<Html> {
   var marks = List<Html>()
   for support in guide.order.tiers[tier].supports {
-    center = point(millimetres(support.x), millimetres(support.y))
+    center = support.center()
     arm = max(0.35 * millimetres(support.diameter), 0.45 * view.badge_radius / view.scale)
     strokes = [point(arm, arm), point(arm, -arm)].map(reach => {
       "M{view.coordinates(center - reach)} {view.coordinates(center + reach)}"
@@ -90,7 +90,8 @@ pub fn draw(guide: Guide, tier: Int, view: View) -> Html {
     }
   }
 
-  placed = badges.place(tops, cuts, view.badge_radius / view.scale)
+  supports = guide.order.tiers[tier].supports.map(support => support.center())
+  placed = badges.place(tops, cuts, supports, view.badge_radius / view.scale)
   numbers = List.filled_by(placed.size, at => numbered(view, placed[at], "{at + 1}"))
   line_width = number(0.16 * view.badge_radius)
   """

@@ -1,5 +1,6 @@
 // What the baker writes down about a cake. Lengths are in centimetres.
 import json { Json }
+import ./geometry { Point, point }
 
 pub type Hundredths = Decimal(2)
 pub type Tenths = Decimal(1)
@@ -43,3 +44,5 @@ fn is_numeral(text: Str) -> Bool {
 pub fn read(source: [u8]) -> Order { json.decode_strict<Order>(source) }
 
 pub fn millimetres(centimetres: Offset) -> F64 { F64(centimetres.units) / 10.0 }
+
+pub fn Support.center(self) -> Point { point(millimetres(@x), millimetres(@y)) }

@@ -38,7 +38,7 @@ pub fn Slab.volume_of(self, part: Piece) -> Volume {
 
 // Makes the support's hole in the cake that it stands in. Returns false if there's no room for it.
 fn pull_out(support: Support, leeway: F64, edit cakes: [Piece]) -> Bool {
-  center = point(millimetres(support.x), millimetres(support.y))
+  center = support.center()
   hole = geometry.circle(center, millimetres(support.diameter) / 2.0, leeway)
   reach = (hole[0] - center).length()
   at = cakes.find_where(cake => cake.depth_at(center) > reach) else return false
