@@ -37,6 +37,7 @@
   more of those for smaller servings, so that the tolerance holds on the cake itself.
 - Every tier and digit is served, so an order with fewer guests than those is refused.
 - A support has to be wholly inside the cake and clear of the others. It goes right through its tier.
+  One that all but touches, within about 1% of its radius, may count either way.
 - A serving can be lifted if a circle of `min_thickness` fits in it, and it has no narrower neck with
   more than a tenth of the serving on each side. A pointed tip is allowed, but nothing larger than a
   crumb (0.3% of the serving) may hang by less than a tenth of `min_thickness`, or only by

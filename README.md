@@ -17,8 +17,8 @@ That saves two files in the folder, in Portuguese, or in English with `--languag
 It exits with 1 if no layout passes, and says why and what to try. It exits with 2 for a mistake in
 the order, and with 3 if the guide can't be saved or its summary can't be printed.
 
-A party cake takes under a second, and 10,000 servings take about half a minute. Refusing a large cake
-that nearly fits can take a few minutes.
+A party cake takes under a second, and 10,000 servings take about half a minute. Refusing a large
+cake that nearly fits can take a few minutes.
 
 ## The order
 Lengths are in centimetres, from 0.1 to 1000, with up to two decimal places.
