@@ -1,6 +1,6 @@
 // The cake as the knife meets it: each tier on its own, with its supports pulled out.
 import math { pi }
-import ./geometry { Point, point }
+import ./geometry
 import ./order { Length, Order, Support, Tier, millimetres }
 import ./outlines
 import ./piece { Piece }

@@ -1,3 +1,4 @@
+import ./geometry { point }
 import ./order { Numeral, Outline, Round }
 
 const round: Outline = :round(Round { diameter: 20 })
