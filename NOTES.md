@@ -1,26 +1,10 @@
 # Notes
 
 ## Open questions about the spec
-- **Is the guest count for each tier, or for the cake?** The command "shares the servings among
-  tiers", so we take one count for the whole cake, and one serving for each guest.
-- **What is the tolerance measured against?** We take the strictest reading: the largest serving
-  exceeds the smallest by no more than the tolerance, across all the tiers.
-- **Do supports stay in while the cake is cut?** We assume that they're pulled out first, and the
-  guide says so. A cut may cross the hole that one leaves, and the hole holds no cake.
-- **How thin is too thin to lift?** The spec gives no figure, so the baker may state one. It's 2 cm
-  otherwise, whatever the tier's height.
-- **Is a serving too thin where it could tear around a support's hole?** We say that it is if the
-  walls on the way add up to less than the least thickness, even where the tear has to bend. That
-  refuses some crowded cakes with large supports.
-- **Is a long, tapering serving too thin?** We allow it if it has a core and no neck, as a slim wedge
-  of a round cake does. So a 23 cm "40" for 34 has a wedge that's 10 cm long and narrows to 4 mm. A
-  limit on a tail's length would rule that out, and refuse more crowded cakes.
-- **How hard should the search try before it refuses?** It gives up within seconds for a party cake.
-  With supports of 1 to 3 cm and servings of 9 to 15 cm², it refuses about four orders in ten, and
-  some of those can be cut: a 28 cm 3 with a 1.5 cm dowel at (7, 5) is refused for 17 guests, but not
-  for 16 or 18. Four times the effort saves about one refusal in eight.
-- **How is an outline given?** By a shape and its size. The heart and the digits are our own
-  drawings, so a cake from a tin of another shape has to be trimmed to the template.
+- **Does a roomy tier's panel grow along with a crowded one's?** It does on card.svg, and nothing is
+  to be shrunk, so it does on the sheets too. Then every panel gets sheets of its own.
+- **Should the card's sheets have a limit?** Only the template's have one. A crowded numeral with
+  dozens of digits can have a card of hundreds of sheets.
 
 ## Rules that must always hold
 1. Making the cuts on the guide gives exactly the number of servings ordered, with no cake left over.
@@ -29,8 +13,27 @@
 4. No serving is too thin to lift.
 5. If no layout passes, the baker is told why, and no guide is written.
 6. The template is the size of the cake, and the card shows the same cuts in the same order.
+7. Taped together by their marks, a cake's sheets are its template at full size, with every edge,
+   cut, number and support, and nothing lost at a join.
+8. The paper never changes the cuts or the servings.
+9. However a run ends, sheets are never left beside another order's template or card.
 
 ## Other rules
+- The guest count is for the whole cake, with one serving for each guest.
+- The largest serving exceeds the smallest by no more than the tolerance, across all the tiers.
+- Supports are pulled out before the cake is cut, and the guide says so. A cut may cross the hole
+  that one leaves, and the hole holds no cake.
+- The baker may state how thin is too thin to lift. It's 2 cm otherwise, whatever the tier's height.
+- A serving is too thin where it could tear around a support's hole: that is, if the walls on the way
+  add up to less than the least thickness, even where the tear has to bend. That refuses some crowded
+  cakes with large supports.
+- A long, tapering serving is allowed if it has a core and no neck, as a slim wedge of a round cake
+  does. So a 23 cm "40" for 34 has a wedge that's 10 cm long and narrows to 4 mm.
+- The search gives up within seconds for a party cake, though some that it refuses can be cut. With
+  supports of 1 to 3 cm and servings of 9 to 15 cm², it refuses about four orders in ten. A 28 cm 3
+  with a 1.5 cm dowel at (7, 5) is refused for 17 guests, but not for 16 or 18.
+- An outline is given by a shape and its size. The heart and the digits are our own drawings, so a
+  cake from a tin of another shape has to be trimmed to the template.
 - Each digit of a numeral is a cake of its own. A tier's digits stand in a row, 8% of their length
   apart, and supports are measured from the middle of that row.
 - A round cake and a support's hole are true circles. They're drawn with straight edges, and with
@@ -59,3 +62,30 @@
 - An unknown field in an order is refused.
 - A new guide replaces the folder's old one, and a refused order leaves the old one there. A run
   that's cut short may leave a template with no card, but never with another order's card.
+
+### Sheets
+- Nothing is printed within 10 mm of the paper's edge. Inside that, the top 15 mm hold the label, and
+  the rest is the window.
+- The label gives the title, the sheet's number, the total and a 10 cm ruler. For a cake or a grown
+  panel it adds the tier, any digit's place, the row and column, and which way the top lies. The first
+  sheet's label says how to trim and tape, even if its own cake needs no taping.
+- Each tier or digit has sheets of its own, which show no other cake. Its width and length, with 5 mm
+  more on every side, are covered by the fewest rows and columns of windows that overlap by 10 mm. An
+  exact fit counts, to a thousandth of a millimetre. The cake lies in the middle of them.
+- A cake is turned only if that saves sheets. It's a quarter turn clockwise, numbers and all.
+- Sheets go by tier, digit, row and column, from the top left of the paper as it's taped. A sheet is
+  printed even if the cake doesn't reach its window.
+- Each overlap has two blue diamonds, which keep off numbers and supports where there's room, and are
+  see-through where there isn't. A dotted line through them shows where to trim the sheet that goes on
+  top, which is the left or upper one.
+- A cake's servings are white on its sheets. The card keeps its colors.
+- Each of a cake's numbers is whole on at least one sheet. It's where the template has it, unless that's
+  beyond the windows: then it points at its cut from inside them.
+- The card follows on new sheets, with a dotted line around each panel. A6 panels go two to a sheet,
+  or four on A3, and are turned only if those on a sheet don't fit upright.
+- A panel that has grown is covered as a cake is, at the size that card.svg gives it. Its numbers stay
+  where they are, so one that has grown wider than an overlap may be whole only once it's taped.
+- A template of more than 100 sheets is refused with its count, before any other fault is looked for
+  in the cake.
+- A refused order leaves the folder's old sheets. Any guide that's saved removes them first, with or
+  without `--paper`, and new sheets are saved last.
