@@ -4,7 +4,7 @@ Divides round, heart-shaped and numeral cakes into equal servings with straight 
 makes a guide to slip into the box. Build it with `stet release -o out/cakecut`, and then:
 
     $ out/cakecut examples/wedding.json tmp/wedding
-    90 servings, within 2.8% of each other (tolerance 5%)
+    90 servings, within 2.9% of each other (tolerance 5%)
       tier 1: 10 servings of about 114 ml
       tier 2: 26 servings of about 116 ml
       tier 3: 54 servings of about 117 ml
