@@ -1,5 +1,5 @@
 // Chooses where each cut's number goes, so that there's no doubt which cut it belongs to.
-import ./geometry { Point, Segment }
+import ./geometry { Bounds, Point, Segment }
 import ./piece { Piece }
 
 // A round badge. One that's beside its cut, and not on it, has a pointer whose tip is on the cut.
@@ -57,33 +57,70 @@ fn circles(center: Point, radius: F64, count: Int) -> List<Point> {
 }
 
 // Finds the nearest clear spot whose pointer crosses the fewest other cuts. If there's no clear
-// spot it looks further, which ends since there's room beyond the cake.
-fn beside_cut(cut: Segment, crowd: Crowd) -> Badge {
+// spot it looks further, which ends since there's room beyond the cake. If it has to stay within
+// bounds that have no clear spot at all, the badge goes on the cut, crowded as that is.
+fn beside_cut(cut: Segment, crowd: Crowd, allowed: Bounds? = none) -> Badge {
   tip = cut.middle()
   var circle_count = 5
   loop {
     spots = circles(tip, crowd.radius, circle_count)
-    near = crowd.around(cut, (spots[spots.size - 1] - tip).length())
+    reach = (spots[spots.size - 1] - tip).length()
+    near = crowd.around(cut, reach)
     best = spots
+      .filter(spot => allowed.map(bounds => bounds.holds(spot)) else true)
       .filter(spot => near.is_clear_at(spot) and cut.distance_to(spot) > 1.5 * crowd.radius)
       .min_by(spot => near.lines.count(line => line.crosses(Segment { from: spot, to: tip })))
     if best is some(center) { return Badge { center, tip } }
+    if allowed is some(bounds) and reach > bounds.extent().length() { return Badge { center: tip } }
     circle_count += 1
   }
 }
 
+fn Crowd.of(cuts: [Segment], supports: [Point], radius: F64) -> Crowd {
+  dots = supports.map(center => Segment { from: center, to: center })
+  Crowd { lines: cuts + dots, centers: [], radius }
+}
+
+fn Crowd.add(edit self, badge: Badge) {
+  if badge.tip is some(tip) { @lines.push(Segment { from: badge.center, to: tip }) }
+  @centers.push(badge.center)
+}
+
 // Returns a badge of this radius for each of a tier's cuts, in order.
 pub fn place(tops: [Piece], cuts: [Segment], supports: [Point], radius: F64) -> List<Badge> {
-  dots = supports.map(center => Segment { from: center, to: center })
-  var badges = List<Badge>(), crowd = Crowd { lines: cuts + dots, centers: [], radius }
+  var badges = List<Badge>(), crowd = Crowd.of(cuts, supports, radius)
   for cut in cuts {
     top = tops.min_by(top => geometry.distance_to_ring(top.outer, cut.middle()))
       else panic("a tier has a slab")
     badge = on_cut(cut, top, crowd) else beside_cut(cut, crowd)
-    if badge.tip is some(tip) { crowd.lines.push(Segment { from: badge.center, to: tip }) }
-    crowd.centers.push(badge.center)
+    crowd.add(badge)
     badges.push(badge)
   }
 
   badges
+}
+
+// Moves each of these cuts' badges that isn't wholly on the paper, and leaves the others alone.
+pub fn bring_onto(
+  paper: Bounds,
+  take placed: List<Badge>,
+  cuts: [Segment],
+  supports: [Point],
+  radius: F64,
+) -> List<Badge> {
+  require placed.size == cuts.size
+
+  allowed = paper.grown(-radius)
+  var crowd = Crowd.of(cuts, supports, radius)
+  for badge in placed {
+    if allowed.holds(badge.center) { crowd.add(badge) }
+  }
+
+  for at, edit badge in placed {
+    if allowed.holds(badge.center) { continue }
+    badge = beside_cut(cuts[at], crowd, allowed)
+    crowd.add(badge)
+  }
+
+  placed
 }

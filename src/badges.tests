@@ -25,3 +25,23 @@ test "a number that would hide its cut points at it from the side" {
   expect low.distance_to(short.center) > 4.0 and stub.distance_to(short.center) > 4.0
   expect not low.crosses(Segment { from: short.center, to: stub.middle() })
 }
+
+test "a number that's off the paper points at its cut from on it, and the others stay" {
+  low = Segment { from: point(0.0, 2.0), to: point(90.0, 2.0) }
+  stub = Segment { from: point(30.0, 2.0), to: point(30.0, 0.0) }
+  placed = place([block(90, 90)], [low, stub], [], 4.0)
+  expect placed[1].center.y - 4.0 < -5.0
+
+  paper = Bounds.of(block(90, 90).outer).grown(5.0)
+  [long, short] = bring_onto(paper, placed, [low, stub], [], 4.0) else panic("there are two cuts")
+  expect long == placed[0] and short.tip == point(30.0, 1.0)
+  expect short.center.y - 4.0 >= -5.0 and low.distance_to(short.center) > 4.0
+  expect (short.center - long.center).length() > 8.0
+}
+
+test "a number goes on its cut if the paper has no other room" {
+  stub = Segment { from: point(1.0, 0.0), to: point(1.0, 2.0) }
+  paper = Bounds.of(block(2, 2).outer).grown(5.0)
+  placed = place([block(2, 2)], [stub], [], 4.0)
+  expect bring_onto(paper, placed, [stub], [], 4.0) == [Badge { center: point(1.0, 1.0) }]
+}

@@ -76,6 +76,15 @@ pub fn Bounds.extent(self) -> Point { @high - @low }
 
 pub fn Bounds.center(self) -> Point { @low.mix(@high, 0.5) }
 
+// Returns the bounds with this much added on every side.
+pub fn Bounds.grown(self, room: F64) -> Bounds {
+  Bounds { low: @low - point(room, room), high: @high + point(room, room) }
+}
+
+pub fn Bounds.holds(self, spot: Point) -> Bool {
+  @low.x <= spot.x <= @high.x and @low.y <= spot.y <= @high.y
+}
+
 // Returns the edge that starts at this corner.
 pub fn edge(ring: [Point], corner: Int) -> Segment {
   Segment { from: ring[corner], to: ring[if corner + 1 == ring.size { 0 } else { corner + 1 }] }
