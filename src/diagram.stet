@@ -2,9 +2,10 @@
 // disagree. A page is measured in millimetres, and its y points down.
 import markup
 import ./badges { Badge }
+import ./fairness { Division }
 import ./geometry { Bounds, Point, Segment, point }
 import ./guide { Guide }
-import ./order { millimetres }
+import ./order { Support, millimetres }
 import ./piece { Piece }
 
 pub const ink = "#4a2c22"
@@ -13,6 +14,18 @@ const tints: List<Text> = ["#fde3e7", "#fff1cf", "#e3f2df", "#fce5d2", "#e9e4f6"
 
 // Where the middle of the tier goes on the page, and how large things are drawn there.
 pub data View { center: Point, scale: F64, badge_radius: F64 }
+
+// One thing that's drawn, and where it lies on the page.
+data Part { bounds: Bounds, markup: Html }
+
+// A drawing in layers, from the bottom up.
+pub type Diagram {
+  fills: List<Part>,
+  lines: List<Part>,
+  supports: List<Part>,
+  numbers: List<Part>,
+  line_width: F64,
+}
 
 pub fn number(value: F64) -> Text { value.to_fixed(3).without_trailing_zeros() }
 
@@ -28,6 +41,8 @@ pub fn room_for_badges(guide: Guide, tier: Int) -> F64 {
 }
 
 fn View.place(self, spot: Point) -> Point { @center + spot.times(point(@scale, -@scale)) }
+
+fn View.bounds(self, spots: [Point]) -> Bounds { Bounds.of(spots.map(spot => @place(spot))) }
 
 fn View.coordinates(self, spot: Point) -> Text {
   placed = @place(spot)
@@ -48,57 +63,111 @@ fn pointer(view: View, badge: Badge) -> Html {
   "<path class=\"pointer\" d=\"{view.path(wedge)}\" fill=\"{accent}\"/>\n"
 }
 
-fn numbered(view: View, badge: Badge, label: Text) -> Html {
+fn numbered(view: View, badge: Badge, label: Text) -> Part {
   (x, y) = (view.place(badge.center).x, view.place(badge.center).y)
   size = view.badge_radius * min(1.25, 2.7 / F64(label.size))
-  """
-    {pointer(view, badge)}<circle cx="{number(x)}" cy="{number(y)}" r="{number(view.badge_radius)}" fill="{accent}"/>
-    <text class="order" x="{number(x)}" y="{number(y + 0.36 * size)}" font-size="{number(size)}" fill="white">{label}</text>
+  Part {
+    bounds: view.bounds([badge.center, badge.tip else badge.center]).grown(view.badge_radius),
+    markup: """
+      {pointer(view, badge)}<circle cx="{number(x)}" cy="{number(y)}" r="{number(view.badge_radius)}" fill="{accent}"/>
+      <text class="order" x="{number(x)}" y="{number(y + 0.36 * size)}" font-size="{number(size)}" fill="white">{label}</text>
 
-    """
+      """,
+  }
 }
 
 // A cross marks each support, and is large enough to see around a thin one.
-fn support_marks(guide: Guide, tier: Int, view: View) -> List<Html> {
-  var marks = List<Html>()
-  for support in guide.order.tiers[tier].supports {
-    center = support.center()
-    arm = max(0.35 * millimetres(support.diameter), 0.45 * view.badge_radius / view.scale)
-    strokes = [point(arm, arm), point(arm, -arm)].map(reach => {
-      "M{view.coordinates(center - reach)} {view.coordinates(center + reach)}"
-    })
+fn support_mark(view: View, support: Support) -> Part {
+  center = support.center()
+  arm = max(0.35 * millimetres(support.diameter), 0.45 * view.badge_radius / view.scale)
+  strokes = [point(arm, arm), point(arm, -arm)].map(reach => {
+    "M{view.coordinates(center - reach)} {view.coordinates(center + reach)}"
+  })
 
-    marks.push("<path class=\"support\" d=\"{strokes.join("")}\"/>\n")
+  Part {
+    bounds: view.bounds([center]).grown(view.scale * max(arm, millimetres(support.diameter) / 2.0)),
+    markup: "<path class=\"support\" d=\"{strokes.join("")}\"/>\n",
   }
-
-  marks
 }
 
-pub fn draw(guide: Guide, tier: Int, view: View) -> Html {
-  var fills = List<Html>(), lines = List<Html>(), tops = List<Piece>(), cuts = List<Segment>()
-  for division in guide.tier(tier) {
-    for at, serving in division.layout.servings {
-      fills.push("<path d=\"{view.path(serving)}\" fill=\"{tints[at % tints.size]}\"/>\n")
-    }
-
-    lines.push("<path class=\"outline\" d=\"{view.path(division.slab.top)}\"/>\n")
-    tops.push(division.slab.top)
-    for cut in division.layout.cuts {
-      ends = "M{view.coordinates(cut.segment.from)} {view.coordinates(cut.segment.to)}"
-      lines.push("<path class=\"cut\" d=\"{ends}\" stroke=\"{accent}\"/>\n")
-      cuts.push(cut.segment)
-    }
+fn tinted_servings(view: View, division: Division) -> List<Part> {
+  var fills = List<Part>()
+  for at, serving in division.layout.servings {
+    fills.push(Part {
+      bounds: view.bounds(serving.outer),
+      markup: "<path d=\"{view.path(serving)}\" fill=\"{tints[at % tints.size]}\"/>\n",
+    })
   }
 
-  supports = guide.order.tiers[tier].supports.map(support => support.center())
-  placed = badges.place(tops, cuts, supports, view.badge_radius / view.scale)
-  numbers = List.filled_by(placed.size, at => numbered(view, placed[at], "{at + 1}"))
-  line_width = number(0.16 * view.badge_radius)
+  fills
+}
+
+fn segments(division: Division) -> List<Segment> { division.layout.cuts.map(cut => cut.segment) }
+
+fn outline_and_cuts(view: View, division: Division) -> List<Part> {
+  outline = Part {
+    bounds: view.bounds(division.slab.top.outer),
+    markup: "<path class=\"outline\" d=\"{view.path(division.slab.top)}\"/>\n",
+  }
+
+  [outline] + segments(division).map(cut => {
+    ends = "M{view.coordinates(cut.from)} {view.coordinates(cut.to)}"
+    Part {
+      bounds: view.bounds([cut.from, cut.to]),
+      markup: "<path class=\"cut\" d=\"{ends}\" stroke=\"{accent}\"/>\n",
+    }
+  })
+}
+
+// Returns a badge for each of the tier's cuts, in order. The radius is measured on the cake.
+fn place_badges(guide: Guide, tier: Int, radius: F64) -> List<Badge> {
+  divisions = guide.tier(tier)
+  badges.place(
+    divisions.map(division => division.slab.top),
+    divisions.flat_map(division => segments(division)),
+    guide.order.tiers[tier].supports.map(support => support.center()),
+    radius,
+  )
+}
+
+pub fn of_tier(guide: Guide, tier: Int, view: View) -> Diagram {
+  divisions = guide.tier(tier)
+  placed = place_badges(guide, tier, view.badge_radius / view.scale)
+  Diagram {
+    fills: divisions.flat_map(division => tinted_servings(view, division)),
+    lines: divisions.flat_map(division => outline_and_cuts(view, division)),
+    supports: guide.order.tiers[tier].supports.map(support => support_mark(view, support)),
+    numbers: List.filled_by(placed.size, at => numbered(view, placed[at], "{at + 1}")),
+    line_width: 0.16 * view.badge_radius,
+  }
+}
+
+fn parts_within(parts: [Part], area: Bounds) -> List<Part> {
+  parts.filter(part => part.bounds.meets(area))
+}
+
+// Leaves out the parts that can't show in this area of the page.
+pub fn Diagram.within(self, area: Bounds) -> Diagram {
+  reach = area.grown(@line_width)
+  Diagram {
+    fills: parts_within(@fills, reach),
+    lines: parts_within(@lines, reach),
+    supports: parts_within(@supports, reach),
+    numbers: parts_within(@numbers, reach),
+    line_width: @line_width,
+  }
+}
+
+fn joined(parts: [Part]) -> Html { "{parts.map(part => part.markup)}" }
+
+pub fn Diagram.markup(self) -> Html {
   """
     <g class="tier" fill-rule="evenodd" text-anchor="middle" font-weight="bold">
-    {fills}<g fill="none" stroke="{ink}" stroke-width="{line_width}" stroke-linejoin="round">
-    {lines}{support_marks(guide, tier, view)}</g>
-    {numbers}</g>
+    {joined(@fills)}<g fill="none" stroke="{ink}" stroke-width="{number(@line_width)}" stroke-linejoin="round">
+    {joined(@lines)}{joined(@supports)}</g>
+    {joined(@numbers)}</g>
 
     """
 }
+
+pub fn draw(guide: Guide, tier: Int, view: View) -> Html { of_tier(guide, tier, view).markup() }

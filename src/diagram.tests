@@ -18,4 +18,14 @@ test "up on the cake is up on the page" {
   expect drawing.text().contains(`class="support" d="M116.5,73.5 123.5,66.5M116.5,66.5 123.5,73.5"`)
 }
 
+test "an area of the page keeps just the parts that reach it" {
+  tier = Tier { ..numeral_tier("11", 20), supports: [Support { x: 7, y: 0, diameter: 1 }] }
+  whole = of_tier(Guide(Order { guests: 8, tiers: [tier] }), 0, half_size)
+  expect whole.within(Bounds { low: point(0.0, 0.0), high: point(200.0, 200.0) }) == whole
+
+  left = whole.within(Bounds { low: point(0.0, 0.0), high: point(100.0, 200.0) })
+  expect left.fills == whole.fills[..4] and left.lines == whole.lines[..4]
+  expect left.numbers == whole.numbers[..3] and left.supports.is_empty()
+}
+
 expect number(100.0) == "100" and number(2.5004) == "2.5"

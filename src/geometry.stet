@@ -85,6 +85,13 @@ pub fn Bounds.holds(self, spot: Point) -> Bool {
   @low.x <= spot.x <= @high.x and @low.y <= spot.y <= @high.y
 }
 
+pub fn Bounds.meets(self, other: Bounds) -> Bool {
+  @low.x <= other.high.x
+    and other.low.x <= @high.x
+    and @low.y <= other.high.y
+    and other.low.y <= @high.y
+}
+
 // Returns the edge that starts at this corner.
 pub fn edge(ring: [Point], corner: Int) -> Segment {
   Segment { from: ring[corner], to: ring[if corner + 1 == ring.size { 0 } else { corner + 1 }] }
