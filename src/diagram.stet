@@ -1,5 +1,5 @@
-// Draws one tier with its numbered cuts. The template and the card both use this, so they can't
-// disagree. A page is measured in millimetres, and its y points down.
+// Draws one tier with its numbered cuts. The template, the card and the sheets all use this, so
+// they can't disagree. A page is measured in millimetres, and its y points down.
 import markup
 import ./badges { Badge }
 import ./fairness { Division }
@@ -41,6 +41,8 @@ pub fn room_for_badges(guide: Guide, tier: Int) -> F64 {
 }
 
 fn View.place(self, spot: Point) -> Point { @center + spot.times(point(@scale, -@scale)) }
+
+fn View.line_width(self) -> F64 { 0.16 * @badge_radius }
 
 fn View.bounds(self, spots: [Point]) -> Bounds { Bounds.of(spots.map(spot => @place(spot))) }
 
@@ -138,8 +140,49 @@ pub fn of_tier(guide: Guide, tier: Int, view: View) -> Diagram {
     lines: divisions.flat_map(division => outline_and_cuts(view, division)),
     supports: guide.order.tiers[tier].supports.map(support => support_mark(view, support)),
     numbers: List.filled_by(placed.size, at => numbered(view, placed[at], "{at + 1}")),
-    line_width: 0.16 * view.badge_radius,
+    line_width: view.line_width(),
   }
+}
+
+// Draws each of a tier's cakes by itself, at full size and without color, with its middle at the
+// origin. Each has paper of the given width and length around that, and its numbers stay on it.
+pub fn of_cakes(guide: Guide, tier: Int, badge_radius: F64, papers: [Point]) -> List<Diagram> {
+  placed = place_badges(guide, tier, badge_radius)
+  var diagrams = List<Diagram>(), earlier_cuts = 0
+  for at, division in guide.tier(tier) {
+    (outline, cuts) = (division.slab.top.outer, segments(division))
+    supports =
+      guide.order.tiers[tier].supports.filter(each => geometry.encloses(outline, each.center()))
+    middle = Bounds.of(outline).center()
+    own = badges.bring_onto(
+      Bounds { low: middle - papers[at].scale(0.5), high: middle + papers[at].scale(0.5) },
+      copy placed[earlier_cuts..earlier_cuts + cuts.size],
+      cuts,
+      supports.map(support => support.center()),
+      badge_radius,
+    )
+
+    view = View { center: point(-middle.x, middle.y), scale: 1.0, badge_radius }
+    diagrams.push(Diagram {
+      fills: [],
+      lines: outline_and_cuts(view, division),
+      supports: supports.map(support => support_mark(view, support)),
+      numbers: List.filled_by(
+        own.size,
+        cut => numbered(view, own[cut], "{earlier_cuts + cut + 1}"),
+      ),
+      line_width: view.line_width(),
+    })
+
+    earlier_cuts += cuts.size
+  }
+
+  diagrams
+}
+
+// Returns how many numbers and supports lie in this area of the page.
+pub fn Diagram.clutter(self, area: Bounds) -> Int {
+  @numbers.count(part => part.bounds.meets(area)) + @supports.count(part => part.bounds.meets(area))
 }
 
 fn parts_within(parts: [Part], area: Bounds) -> List<Part> {

@@ -33,7 +33,7 @@ fn spot(text: Str) -> Spot {
 }
 
 // Returns the corners of each part of a path. A closed part ends with its first corner again.
-fn parts(line: Str) -> List<List<Spot>> {
+pub fn parts(line: Str) -> List<List<Spot>> {
   (_, some(rest)) = line.cut_text(` d="M`) else panic("a path has data")
   rest.cut('"').0.split('M').map(part => {
     spots = part.trim_suffix("Z").words().map(word => spot(word))
@@ -47,7 +47,7 @@ pub fn joining(spots: [Spot]) -> List<Stroke> {
 
 fn strokes(line: Str) -> List<Stroke> { parts(line).flat_map(part => joining(part)) }
 
-fn attribute(line: Str, name: Str) -> F64 {
+pub fn attribute(line: Str, name: Str) -> F64 {
   (_, some(rest)) = line.cut_text(" {name}=\"") else panic("the element has {name}")
   rest.cut('"').0.to_float() else panic("{name} is a number")
 }
@@ -191,7 +191,7 @@ pub fn PrintedTier.true_areas(self, discs: [Disc]) -> List<F64> {
 
 pub fn Tint.edges(self) -> List<Stroke> { @rings.flat_map(ring => joining(ring)) }
 
-fn Stroke.moved(self, move: fn(Spot) -> Spot) -> Stroke {
+pub fn Stroke.moved(self, move: fn(Spot) -> Spot) -> Stroke {
   Stroke { from: move(@from), to: move(@to) }
 }
 

@@ -1,7 +1,9 @@
-// What the template and the card have in common as documents.
+// What the template, the card and the sheets have in common as documents.
 import markup
 import ./diagram { number }
 import ./geometry { Point }
+
+pub const font = "Helvetica, Arial, sans-serif"
 
 // A line of text is centered on `center`, and shrinks if it would be wider than `width`.
 pub data Column { center: F64, width: F64 }
@@ -37,7 +39,7 @@ pub fn Column.title(self, y: F64, size: F64, text: Str) -> Html {
 pub fn document(title: Str, extent: Point, zoom: F64, body: [Html]) -> Text {
   (width, height) = (extent.x.ceil(), extent.y.ceil())
   page: Html = """
-    <svg xmlns="http://www.w3.org/2000/svg" width="{number(width * zoom)}mm" height="{number(height * zoom)}mm" viewBox="0 0 {number(width)} {number(height)}" font-family="Helvetica, Arial, sans-serif" fill="{diagram.ink}">
+    <svg xmlns="http://www.w3.org/2000/svg" width="{number(width * zoom)}mm" height="{number(height * zoom)}mm" viewBox="0 0 {number(width)} {number(height)}" font-family="{font}" fill="{diagram.ink}">
     <title>{title}</title>
     <rect width="{number(width)}" height="{number(height)}" fill="white"/>
     {body}</svg>

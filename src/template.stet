@@ -10,6 +10,8 @@ const margin = 12.0
 const least_width = 180.0
 const header_height = 48.0
 const heading_height = 12.0
+
+// A number is narrower than the overlap between two sheets, so one of them shows it whole.
 const largest_badge = 4.0
 
 // Draws 10 cm, so that the baker can see whether the printer has scaled the page.
@@ -19,6 +21,10 @@ fn ruler(center: F64, y: F64) -> Html {
     <path class="ruler" d="M{number(center - 50.0)},{number(y)}{ticks} v-2.5" fill="none" stroke="{diagram.ink}" stroke-width="0.3"/>
 
     """
+}
+
+pub fn badge_radius(guide: Guide, tier: Int) -> F64 {
+  min(largest_badge, diagram.room_for_badges(guide, tier))
 }
 
 pub fn draw(guide: Guide, language: Language) -> Text {
@@ -41,8 +47,12 @@ pub fn draw(guide: Guide, language: Language) -> Text {
     if not heading.is_empty() { y += heading_height }
 
     center = point(column.center, y + extent.y / 2.0)
-    badge_radius = min(largest_badge, diagram.room_for_badges(guide, tier))
-    body.push(diagram.draw(guide, tier, View { center, scale: 1.0, badge_radius }))
+    body.push(diagram.draw(guide, tier, View {
+      center,
+      scale: 1.0,
+      badge_radius: badge_radius(guide, tier),
+    }))
+
     y += extent.y + margin
   }
 

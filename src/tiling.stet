@@ -13,8 +13,8 @@ pub table Paper | title: Str | width: Int | height: Int {
 }
 
 // A sheet has a blank margin, then a label along the top, and the rest is its window.
-pub const margin = 10_000
-pub const label_height = 15_000
+const margin = 10_000
+const label_height = 15_000
 
 // Neighboring windows share this much of the drawing.
 pub const overlap = 10_000
@@ -43,6 +43,14 @@ pub fn Paper.window(self) -> Extent {
   Extent { width: @width - 2 * margin, height: @height - 2 * margin - label_height }
 }
 
+pub fn Paper.extent(self) -> Point { Extent { width: @width, height: @height }.millimetres() }
+
+// Returns where the window lies on a sheet, from its top left corner.
+pub fn Paper.window_bounds(self) -> Bounds {
+  low = Extent { width: margin, height: margin + label_height }.millimetres()
+  Bounds { low, high: low + @window().millimetres() }
+}
+
 // Returns how many windows in a line it takes to cover a drawing of this length.
 fn windows_along(length: Int, window: Int) -> Int {
   require window > overlap
@@ -51,6 +59,20 @@ fn windows_along(length: Int, window: Int) -> Int {
 }
 
 pub fn Grid.sheet_count(self) -> Int { @columns * @rows }
+
+// Returns the width and height of the windows, once they're taped together.
+pub fn Grid.taped_extent(self) -> Point {
+  Extent {
+    width: @columns * (@paper.window().width - overlap) + overlap,
+    height: @rows * (@paper.window().height - overlap) + overlap,
+  }.millimetres()
+}
+
+// Returns the same as the drawing has it, with its own top up.
+pub fn Grid.covered_extent(self) -> Point {
+  taped = @taped_extent()
+  if @is_turned { point(taped.y, taped.x) } else { taped }
+}
 
 // Whether the windows, overlapping by 10 mm, hold the drawing with 5 mm to spare on every side.
 spec fn covers(grid: Grid, drawing: Extent) -> Bool {

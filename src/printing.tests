@@ -1,0 +1,199 @@
+// Tapes printed sheets together as the baker would, and checks that they're the template again.
+import ./guide { Guide }
+import ./order { Order, Support, Tier }
+import ./paper { PrintedTier, Spot, Stroke }
+import ./samples { numeral_tier, outline, round_tier }
+import ./sheets
+import ./taping { PrintedSheet, Taped, is_inside, is_same, minus, plus }
+import ./template
+import ./tiling { Paper }
+
+table size_of(stock: Paper) -> Spot {
+  :a4     => (210.0, 297.0)
+  :a3     => (297.0, 420.0)
+  :letter => (215.9, 279.4)
+}
+
+// Lays windows in a line until they're long enough.
+fn windows_for(length: F64, window: F64) -> Int {
+  var count = 1, covered = window
+  while covered < length + 10.0 - 0.002 {
+    count += 1
+    covered += window - 10.0
+  }
+
+  count
+}
+
+// Returns each of a tier's cakes by itself, as the template has it.
+fn cakes(tier_svg: Str) -> List<PrintedTier> {
+  whole = paper.read(tier_svg)[0]
+  tier_svg.lines().filter(line => line.contains(`class="outline"`)).map(line => {
+    edges = paper.parts(line).flat_map(ring => paper.joining(ring))
+    box = paper.span(edges)
+    PrintedTier {
+      outline: edges,
+      cuts: whole.cuts.filter(cut => is_inside(cut.at(0.5), box, 0.0)),
+      labels: whole.labels.filter(label => is_inside(label.marks, box, 0.0)),
+      crosses: whole.crosses.filter(cross => is_inside(cross, box, 0.0)),
+    }
+  })
+}
+
+fn is_near_window(stroke: Stroke, window: Stroke) -> Bool {
+  box = paper.span([stroke, Stroke { from: stroke.to, to: stroke.from }])
+  box.from.0 <= window.to.0
+    and window.from.0 <= box.to.0
+    and box.from.1 <= window.to.1
+    and window.from.1 <= box.to.1
+}
+
+// The sheet has each of the strokes that reaches its window, and none but these.
+fn check_strokes(printed: [Stroke], wanted: [Stroke], window: Stroke) {
+  expect printed.all(
+    each => wanted.any(it => is_same(it.from, each.from) and is_same(it.to, each.to))
+  )
+  for each in wanted {
+    if is_near_window(each, window) {
+      expect printed.any(it => is_same(it.from, each.from) and is_same(it.to, each.to))
+    }
+  }
+}
+
+fn dots(spots: [Spot]) -> List<Stroke> { spots.map(spot => Stroke { from: spot, to: spot }) }
+
+// Checks that the sheets are the fewest that cover this box of the original, and that once they're
+// taped they show its lines. Returns the original as it should lie on each sheet.
+fn check_taped(taped: [Taped], original: PrintedTier, box: Stroke) -> List<PrintedTier> {
+  window = taped[0].sheet.window
+  (room, size) = (minus(window.to, window.from), minus(box.to, box.from))
+  upright = (windows_for(size.0, room.0), windows_for(size.1, room.1))
+  turned = (windows_for(size.1, room.0), windows_for(size.0, room.1))
+  is_turned = turned.0 * turned.1 < upright.0 * upright.1
+  last = taped[taped.size - 1]
+  expect (last.column + 1, last.row + 1) == if is_turned { turned } else { upright }
+
+  middle = Stroke { from: window.from, to: plus(last.corner, window.to) }.at(0.5)
+  var views = List<PrintedTier>()
+  for each in taped {
+    expect is_same(
+      each.corner,
+      (F64(each.column) * (room.0 - 10.0), F64(each.row) * (room.1 - 10.0)),
+    )
+    wanted = taping.moved(original, spot => {
+      (x, y) = minus(spot, box.at(0.5))
+      plus(minus(middle, each.corner), if is_turned { (-y, x) } else { (x, y) })
+    })
+
+    [printed] = each.sheet.drawings else panic("a sheet shows no other cake")
+    check_strokes(printed.outline, wanted.outline, window)
+    check_strokes(printed.cuts, wanted.cuts, window)
+    check_strokes(dots(printed.crosses), dots(wanted.crosses), window)
+    views.push(wanted)
+  }
+
+  views
+}
+
+// Each number is whole on some sheet, at its size, and names the cut that it does on the template.
+// It stands where it does there, unless no sheet would have shown that whole.
+fn check_numbers(taped: [Taped], views: [PrintedTier]) {
+  window = taped[0].sheet.window
+  var whole = Set<Text>()
+  for place, each in taped {
+    wanted = views[place]
+    printed = each.sheet.drawings[0].labels
+    for label in printed {
+      at = wanted.labels.find_where(it => it.text == label.text) else panic("it's this cake's")
+      (center, radius) = (label.disc.center, label.disc.radius)
+      expect radius.is_near(wanted.labels[at].disc.radius, 0.001)
+      expect wanted.cuts[at].gap(label.marks) < 0.01
+      expect wanted.cuts.all(cut => cut == wanted.cuts[at] or cut.gap(center) > radius)
+      expect printed.all(it => it == label or paper.distance(it.disc.center, center) > 2.0 * radius)
+      expect is_same(center, wanted.labels[at].disc.center)
+        or not views.any(view => is_inside(view.labels[at].disc.center, window, radius))
+      if is_inside(center, window, radius) { whole.add(label.text) }
+
+      // Whatever part of it falls on another sheet is printed there too.
+      for other in taped {
+        there = minus(plus(center, each.corner), other.corner)
+        if is_inside(there, window, -radius) {
+          expect other.sheet.drawings[0].labels.any(it => is_same(it.disc.center, there))
+        }
+      }
+    }
+  }
+
+  expect whole == Set.of(views[0].labels.map(label => label.text))
+}
+
+fn printed_sheets(guide: Guide, stock: Paper) -> List<PrintedSheet> {
+  taping.read(sheets.draw(guide, :en, stock).html)
+}
+
+pub fn check(guide: Guide, stock: Paper) {
+  printout = sheets.draw(guide, :en, stock)
+  printed = taping.read(printout.html)
+  size = size_of(stock)
+  expect printout.html.contains("@page \{ size: {size.0}mm {size.1}mm; margin: 0 }")
+  for sheet in printed {
+    expect sheet.size == size and sheet.window.from == (10.0, 25.0)
+    expect is_same(sheet.window.to, minus(size, (10.0, 10.0)))
+  }
+
+  var used = 0
+  for tier_svg in template.draw(guide, :en).split_text("<g class=").list()[1..] {
+    for cake in cakes("<g class={tier_svg}") {
+      taped = taping.tape(printed[used..])
+      check_numbers(taped, check_taped(taped, cake, paper.span(cake.outline)))
+      expect taped.all(each => each.sheet.drawings[0].tints.is_empty())
+      used += taped.size
+    }
+  }
+
+  expect used == printout.template_sheets and used == stock.template_sheets(guide.order)
+  expect used == printed.size
+}
+
+const wedding_json: [u8] = embed "../examples/wedding.json"
+
+test "the wedding's sheets are its template, on any paper" {
+  guide = Guide(order.read(wedding_json))
+  for stock in Paper.all { check(guide, stock) }
+}
+
+test "each digit has its own sheets, numbers and supports, turned or not" {
+  supports: List<Support> = [
+    Support { x: -13, y: 0, diameter: 1 },
+    Support { x: 14, y: 15, diameter: 1 },
+  ]
+  tier = Tier {
+    outline: :numeral(order.Numeral { digits: "15", length: 35, width: 24 }),
+    height: 6,
+    supports,
+  }
+
+  guide = Guide(Order { guests: 20, tiers: [tier] })
+  for stock in Paper.all { check(guide, stock) }
+}
+
+test "sheets that the cake doesn't reach still join the others" {
+  check(Guide(Order { guests: 6, tiers: [round_tier(109, 5)] }), :a4)
+}
+
+test "the marks keep off the numbers and the supports" {
+  // The seam runs down the middle of the cake, along its first cut and over both dowels.
+  supports: List<Support> = [
+    Support { x: 0, y: 11, diameter: 1 },
+    Support { x: 0, y: -11, diameter: 1 },
+  ]
+  guide = Guide(Order { guests: 16, tiers: [Tier { ..round_tier(25, 5), supports }] })
+  for sheet in printed_sheets(guide, :a4)[..2] {
+    drawing = sheet.drawings[0]
+    expect sheet.marks.size == 2 and drawing.crosses.size == 2
+    for mark in sheet.marks {
+      expect drawing.crosses.all(cross => paper.distance(cross, mark) > 5.0 + 3.0)
+      expect drawing.labels.all(label => paper.distance(label.disc.center, mark) > 4.0 + 3.0)
+    }
+  }
+}
