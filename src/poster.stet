@@ -5,7 +5,7 @@
 import markup
 import ./diagram { Diagram, number }
 import ./geometry { Bounds, Point, Segment, point }
-import ./tiling { Grid, in_millimetres }
+import ./tiling { Cell, Grid, in_millimetres }
 
 // Nothing on a cake or a card is blue, dotted or a diamond, so these can't be taken for its lines.
 const blue = "#1c6fd1"
@@ -15,16 +15,6 @@ const mark_reach = 3.0
 const mark_inset = 20.0
 
 pub data Poster { grid: Grid, diagram: Diagram }
-
-// One window of a grid. Both are counted from 0.
-pub data Cell { row: Int, column: Int }
-
-pub fn cells(grid: Grid) -> List<Cell> {
-  List.filled_by(grid.sheet_count(), at => Cell {
-    row: at / grid.columns,
-    column: at % grid.columns,
-  })
-}
 
 fn Poster.window(self, cell: Cell) -> Bounds {
   extent = @grid.paper.window().millimetres()

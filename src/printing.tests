@@ -62,9 +62,10 @@ fn check_strokes(printed: [Stroke], wanted: [Stroke], window: Stroke) {
 
 fn dots(spots: [Spot]) -> List<Stroke> { spots.map(spot => Stroke { from: spot, to: spot }) }
 
-// Checks that the sheets are the fewest that cover this box of the original, and that once they're
-// taped they show its lines. Returns the original as it should lie on each sheet.
-fn check_taped(taped: [Taped], original: PrintedTier, box: Stroke) -> List<PrintedTier> {
+// Checks that the sheets are the fewest that cover this box of the original, that each label says
+// where its sheet goes, and that once they're taped they show the original's lines. Returns the
+// original as it should lie on each sheet.
+fn check_taped(taped: [Taped], name: Str, original: PrintedTier, box: Stroke) -> List<PrintedTier> {
   window = taped[0].sheet.window
   (room, size) = (minus(window.to, window.from), minus(box.to, box.from))
   upright = (windows_for(size.0, room.0), windows_for(size.1, room.1))
@@ -80,6 +81,11 @@ fn check_taped(taped: [Taped], original: PrintedTier, box: Stroke) -> List<Print
       each.corner,
       (F64(each.column) * (room.0 - 10.0), F64(each.row) * (room.1 - 10.0)),
     )
+    row = "Row {each.row + 1} of {last.row + 1}"
+    column = "column {each.column + 1} of {last.column + 1}"
+    top = if is_turned { "to the right →" } else { "up ↑" }
+    expect each.sheet.words.has("{name} · {row}, {column} · Top of the cake: {top}")
+
     wanted = taping.moved(original, spot => {
       (x, y) = minus(spot, box.at(0.5))
       plus(minus(middle, each.corner), if is_turned { (-y, x) } else { (x, y) })
@@ -136,16 +142,25 @@ pub fn check(guide: Guide, stock: Paper) {
   printed = taping.read(printout.html)
   size = size_of(stock)
   expect printout.html.contains("@page \{ size: {size.0}mm {size.1}mm; margin: 0 }")
-  for sheet in printed {
+  for at, sheet in printed {
+    expect sheet.label.from == (10.0, 10.0) and is_same(sheet.label.to, (size.0 - 10.0, 25.0))
+    expect sheet.words.has("Sheet {at + 1} of {printed.size}")
+    expect sheet.words.any(line => line.starts_with("Trim along")) == (at == 0)
     expect sheet.size == size and sheet.window.from == (10.0, 25.0)
     expect is_same(sheet.window.to, minus(size, (10.0, 10.0)))
   }
 
   var used = 0
-  for tier_svg in template.draw(guide, :en).split_text("<g class=").list()[1..] {
-    for cake in cakes("<g class={tier_svg}") {
+  for tier, tier_svg in template.draw(guide, :en).split_text("<g class=").list()[1..] {
+    own = cakes("<g class={tier_svg}")
+    for at, cake in own {
+      var name = "Tier {tier + 1} of {guide.order.tiers.size}"
+      if guide.order.tiers[tier].outline is :numeral(_) {
+        name.add(", digit {at + 1} of {own.size}")
+      }
+
       taped = taping.tape(printed[used..])
-      check_numbers(taped, check_taped(taped, cake, paper.span(cake.outline)))
+      check_numbers(taped, check_taped(taped, name, cake, paper.span(cake.outline)))
       expect taped.all(each => each.sheet.drawings[0].tints.is_empty())
       used += taped.size
     }

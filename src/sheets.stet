@@ -4,16 +4,24 @@ import ./diagram { number }
 import ./geometry { Bounds }
 import ./guide { Guide }
 import ./poster { Poster }
-import ./svg
+import ./svg { Column }
 import ./template
 import ./tiling { Paper }
 import ./wording { Language }
 
-data Sheet { window: Html }
+// The caption says what the window shows.
+data Sheet { caption: Text, window: Html }
 
 pub data Printout { paper: Paper, html: Text, template_sheets: Int }
 
-fn tier_sheets(guide: Guide, tier: Int, paper: Paper) -> List<Sheet> {
+fn spread(drawing: Poster, name: Str, language: Language) -> List<Sheet> {
+  drawing.grid.cells().map(cell => Sheet {
+    caption: "{name} · {language.whereabouts(drawing.grid, cell)}",
+    window: drawing.draw(cell),
+  })
+}
+
+fn tier_sheets(guide: Guide, tier: Int, language: Language, paper: Paper) -> List<Sheet> {
   grids = guide.tier(tier).map(division => paper.cover_cake(division.slab.top.outer))
   diagrams = diagram.of_cakes(
     guide,
@@ -24,10 +32,31 @@ fn tier_sheets(guide: Guide, tier: Int, paper: Paper) -> List<Sheet> {
   var sheets = List<Sheet>()
   for at, grid in grids {
     cake = Poster { grid, diagram: diagrams[at] }
-    for cell in poster.cells(grid) { sheets.push(Sheet { window: cake.draw(cell) }) }
+    sheets.append(spread(cake, language.cake_name(guide, tier, at), language))
   }
 
   sheets
+}
+
+// Draws the label of one of `count` sheets. It's as wide as A4 allows, on any paper. The window may
+// be full, so the first label also has the instructions.
+fn label(title: Str, caption: Str, at: Int, count: Int, language: Language, area: Bounds) -> Html {
+  (middle, top) = (area.center().x, area.low.y)
+  whole = Column { center: middle, width: 188.0 }
+  var parts: List<Html> = [
+    Column { center: middle, width: 124.0 }.title(top + 3.8, 3.8, title),
+    Column { center: middle + 79.0, width: 30.0 }.line(
+      top + 3.8,
+      3.2,
+      language.sheet_number(at, count),
+    ),
+    whole.line(top + 7.4, 3.0, caption),
+    svg.ruler(middle - 44.0, top + 11.0),
+    Column { center: middle + 51.0, width: 84.0 }.line(top + 11.0, 2.8, language.ruler()),
+  ]
+
+  if at == 0 { parts.push(whole.line(top + 14.2, 2.6, language.taping())) }
+  "{parts}"
 }
 
 // No two clips in the file may have the same id.
@@ -40,11 +69,11 @@ fn clipped(id: Int, area: Bounds, body: Html) -> Html {
     """
 }
 
-fn page(paper: Paper, place: Int, window: Html) -> Html {
+fn page(paper: Paper, at: Int, heading: Html, window: Html) -> Html {
   (width, height) = (number(paper.extent().x), number(paper.extent().y))
   """
     <svg xmlns="http://www.w3.org/2000/svg" width="{width}mm" height="{height}mm" viewBox="0 0 {width} {height}" font-family="{svg.font}" fill="{diagram.ink}">
-    {clipped(place, paper.window_bounds(), window)}</svg>
+    {clipped(2 * at, paper.label_bounds(), heading)}{clipped(2 * at + 1, paper.window_bounds(), window)}</svg>
 
     """
 }
@@ -74,9 +103,14 @@ fn document(title: Str, language: Language, paper: Paper, pages: [Html]) -> Html
 
 pub fn draw(guide: Guide, language: Language, paper: Paper) -> Printout {
   var sheets = List<Sheet>()
-  for tier in 0..guide.order.tiers.size { sheets.append(tier_sheets(guide, tier, paper)) }
+  for tier in 0..guide.order.tiers.size { sheets.append(tier_sheets(guide, tier, language, paper)) }
 
-  pages = List.filled_by(sheets.size, at => page(paper, at + 1, sheets[at].window))
-  html = document(language.title(guide), language, paper, pages).into_text()
+  title = language.title(guide)
+  pages = List.filled_by(sheets.size, at => {
+    heading = label(title, sheets[at].caption, at, sheets.size, language, paper.label_bounds())
+    page(paper, at, heading, sheets[at].window)
+  })
+
+  html = document(title, language, paper, pages).into_text()
   Printout { paper, html, template_sheets: sheets.size }
 }

@@ -35,6 +35,15 @@ pub fn Column.title(self, y: F64, size: F64, text: Str) -> Html {
     """
 }
 
+// Draws 10 cm, so that the baker can see whether the printer has scaled the page.
+pub fn ruler(center: F64, y: F64) -> Html {
+  ticks = " v-2.5 v2.5 h10".repeat(10)
+  """
+    <path class="ruler" d="M{number(center - 50.0)},{number(y)}{ticks} v-2.5" fill="none" stroke="{diagram.ink}" stroke-width="0.3"/>
+
+    """
+}
+
 // Returns a file that prints with `zoom` millimetres to each of the body's units.
 pub fn document(title: Str, extent: Point, zoom: F64, body: [Html]) -> Text {
   (width, height) = (extent.x.ceil(), extent.y.ceil())

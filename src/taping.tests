@@ -6,6 +6,8 @@ import ./paper { Disc, Label, PrintedTier, Spot, Stroke }
 // diagonal. The drawings are whole, though only what's in the window is printed.
 pub data PrintedSheet {
   size: Spot,
+  label: Stroke,
+  words: List<Text>,  // each line of the label
   window: Stroke,
   drawings: List<PrintedTier>,
   marks: List<Spot>,
@@ -90,11 +92,15 @@ fn paths(svg: Str, class: Str) -> List<List<Spot>> {
   svg.lines().filter(line => line.contains("class=\"{class}\"")).flat_map(line => paper.parts(line))
 }
 
+fn text_of(line: Str) -> Text? { Text(try (try line.strip_suffix("</text>")).cut('>').1) }
+
 fn sheet(svg: Str) -> PrintedSheet {
   page = paper.page(svg.lines()[0])
   if page.zoom != 1.0 { panic("a unit of a sheet is a millimetre") }
   PrintedSheet {
     size: page.extent,
+    label: clip_around(svg, `class="ruler"`),
+    words: svg.cut_text(`class="drawing"`).0.lines().filter_map(line => text_of(line)),
     window: clip_around(svg, `class="drawing"`),
     drawings: svg.split_text(`class="drawing" transform="`).list()[1..].map(each => drawing(each)),
     marks: paths(svg, "mark").map(corners => paper.span(paper.joining(corners)).at(0.5)),

@@ -1,6 +1,6 @@
 // The full-size template: each tier as large as the cake itself, one below another.
 import markup
-import ./diagram { View, number }
+import ./diagram { View }
 import ./geometry { point }
 import ./guide { Guide }
 import ./svg { Column }
@@ -13,15 +13,6 @@ const heading_height = 12.0
 
 // A number is narrower than the overlap between two sheets, so one of them shows it whole.
 const largest_badge = 4.0
-
-// Draws 10 cm, so that the baker can see whether the printer has scaled the page.
-fn ruler(center: F64, y: F64) -> Html {
-  ticks = " v-2.5 v2.5 h10".repeat(10)
-  """
-    <path class="ruler" d="M{number(center - 50.0)},{number(y)}{ticks} v-2.5" fill="none" stroke="{diagram.ink}" stroke-width="0.3"/>
-
-    """
-}
 
 pub fn badge_radius(guide: Guide, tier: Int) -> F64 {
   min(largest_badge, diagram.room_for_badges(guide, tier))
@@ -36,7 +27,7 @@ pub fn draw(guide: Guide, language: Language) -> Text {
   var body: List<Html> = [
     column.title(20.0, 10.0, language.title(guide)),
     column.line(28.0, 5.0, language.promise(guide)),
-    ruler(column.center, 36.0),
+    svg.ruler(column.center, 36.0),
     column.line(41.0, 3.5, language.ruler()),
   ]
 

@@ -27,6 +27,9 @@ pub data Extent { width: Int, height: Int }
 // The windows that cover a drawing. One that's turned has its top to the right.
 pub data Grid { paper: Paper, columns: Int, rows: Int, is_turned: Bool }
 
+// One window of a grid. Both are counted from 0.
+pub data Cell { row: Int, column: Int }
+
 pub fn in_millimetres(micrometres: Int) -> F64 { F64(micrometres) / 1000.0 }
 
 fn in_micrometres(millimetres: F64) -> Int {
@@ -45,7 +48,15 @@ pub fn Paper.window(self) -> Extent {
 
 pub fn Paper.extent(self) -> Point { Extent { width: @width, height: @height }.millimetres() }
 
-// Returns where the window lies on a sheet, from its top left corner.
+// Returns where the label lies on a sheet, from its top left corner.
+pub fn Paper.label_bounds(self) -> Bounds {
+  Bounds {
+    low: Extent { width: margin, height: margin }.millimetres(),
+    high: Extent { width: @width - margin, height: margin + label_height }.millimetres(),
+  }
+}
+
+// Returns the same for the window.
 pub fn Paper.window_bounds(self) -> Bounds {
   low = Extent { width: margin, height: margin + label_height }.millimetres()
   Bounds { low, high: low + @window().millimetres() }
@@ -59,6 +70,11 @@ fn windows_along(length: Int, window: Int) -> Int {
 }
 
 pub fn Grid.sheet_count(self) -> Int { @columns * @rows }
+
+// Returns the windows row by row, from the top left.
+pub fn Grid.cells(self) -> List<Cell> {
+  List.filled_by(@sheet_count(), at => Cell { row: at / @columns, column: at % @columns })
+}
 
 // Returns the width and height of the windows, once they're taped together.
 pub fn Grid.taped_extent(self) -> Point {

@@ -1,5 +1,6 @@
-// The words that the customer reads.
+// The words that the customer reads, and those on the baker's sheets.
 import ./guide { Guide }
+import ./tiling { Cell, Grid }
 
 pub type Language = pt | en
 
@@ -32,11 +33,15 @@ pub fn Language.promise(self, guide: Guide) -> Text {
   )
 }
 
+pub fn Language.tier_name(self, guide: Guide, tier: Int) -> Text {
+  count = guide.order.tiers.size
+  @pick("Andar {tier + 1} de {count}", "Tier {tier + 1} of {count}")
+}
+
 // A cake with one tier needs no heading for it.
 pub fn Language.tier_heading(self, guide: Guide, tier: Int) -> Text {
   count = guide.order.tiers.size
   if count == 1 { return "" }
-  name = @pick("Andar {tier + 1} de {count}", "Tier {tier + 1} of {count}")
   place = if tier == 0 {
     @pick(" (de cima)", " (top)")
   } else if tier == count - 1 {
@@ -45,11 +50,48 @@ pub fn Language.tier_heading(self, guide: Guide, tier: Int) -> Text {
     ""
   }
 
-  "{name}{place}: {@servings(guide.servings_in(tier))}"
+  "{@tier_name(guide, tier)}{place}: {@servings(guide.servings_in(tier))}"
 }
 
 pub fn Language.ruler(self) -> Text {
   @pick("Imprima em 100%: esta régua mede 10 cm.", "Print at 100%: this ruler is 10 cm long.")
+}
+
+pub fn Language.sheet_number(self, at: Int, count: Int) -> Text {
+  @pick("Folha {at + 1} de {count}", "Sheet {at + 1} of {count}")
+}
+
+// Names one of a tier's cakes, which are counted from 0.
+pub fn Language.cake_name(self, guide: Guide, tier: Int, at: Int) -> Text {
+  name = @tier_name(guide, tier)
+  :numeral(numeral) = guide.order.tiers[tier].outline else return name
+  count = numeral.digits.size
+  @pick("{name}, algarismo {at + 1} de {count}", "{name}, digit {at + 1} of {count}")
+}
+
+// Says where a sheet goes among its drawing's others, and which way up that drawing is.
+pub fn Language.whereabouts(self, grid: Grid, cell: Cell) -> Text {
+  place = @pick(
+    "Linha {cell.row + 1} de {grid.rows}, coluna {cell.column + 1} de {grid.columns}",
+    "Row {cell.row + 1} of {grid.rows}, column {cell.column + 1} of {grid.columns}",
+  )
+
+  top = if grid.is_turned {
+    @pick("Topo do bolo: à direita →", "Top of the cake: to the right →")
+  } else {
+    @pick("Topo do bolo: para cima ↑", "Top of the cake: up ↑")
+  }
+
+  "{place} · {top}"
+}
+
+pub fn Language.taping(self) -> Text {
+  @pick(
+    "Recorte nas linhas pontilhadas, ponha cada folha sobre a vizinha até completar os losangos "
+      + "e una com fita. O azul não marca cortes no bolo.",
+    "Trim along the dotted lines, lay each sheet on its neighbor so that the diamonds match, "
+      + "and tape them. Nothing blue is a cut in the cake.",
+  )
 }
 
 // Returns what to do with one tier, in order.
