@@ -1,7 +1,7 @@
 // The card that goes in the box: an A6 panel for each tier, side by side, to be folded.
 import markup
-import ./diagram { View, number }
-import ./geometry { point }
+import ./diagram { Diagram, View, number }
+import ./geometry { Point, point }
 import ./guide { Guide }
 import ./svg { Column }
 import ./wording { Language }
@@ -16,7 +16,13 @@ const last_baseline = 139.0
 const smallest_badge = 1.6
 const largest_badge = 2.3
 
-data Panel { drawing: Html, badge_radius: F64 }
+pub const panel_extent = point(panel_width, panel_height)
+
+// The frame is the panel's border and its words.
+pub data Panel { center: Point, frame: Html, diagram: Diagram, badge_radius: F64 }
+
+// Every panel is printed `zoom` times as large as A6.
+pub data Card { panels: List<Panel>, zoom: F64 }
 
 fn border(left: F64) -> Html {
   """
@@ -57,15 +63,26 @@ fn panel(guide: Guide, tier: Int, language: Language) -> Panel {
   scale = min(text_width / extent.x, (bottom - top) / extent.y)
   badge_radius = min(largest_badge, scale * diagram.room_for_badges(guide, tier))
   view = View { center: point(column.center, (top + bottom) / 2.0), scale, badge_radius }
-  parts.push(diagram.draw(guide, tier, view))
-  Panel { drawing: "{parts}", badge_radius }
+  Panel {
+    center: point(column.center, panel_height / 2.0),
+    frame: "{parts}",
+    diagram: diagram.of_tier(guide, tier, view),
+    badge_radius,
+  }
 }
 
-pub fn draw(guide: Guide, language: Language) -> Text {
+pub fn Card.new(guide: Guide, language: Language) -> Card {
   panels = List.filled_by(guide.order.tiers.size, tier => panel(guide, tier, language))
   var zoom = 1.0
   for each in panels { zoom = max(zoom, smallest_badge / each.badge_radius) }
+  Card { panels, zoom }
+}
 
+pub fn draw(guide: Guide, language: Language) -> Text {
+  Card { panels, zoom } = Card(guide, language)
   extent = point(panel_width * F64(panels.size), panel_height)
-  svg.document(language.title(guide), extent, zoom, panels.map(each => each.drawing))
+  svg.document(language.title(guide), extent, zoom, panels.flat_map(each => [
+    each.frame,
+    each.diagram.markup(),
+  ]))
 }

@@ -1,4 +1,5 @@
-// Spreads one drawing over a grid of windows, with marks to tape them together by.
+// Fills the sheets' windows. A drawing is spread over a grid of them, with marks to tape them
+// together by, and small ones are gathered in one.
 //
 // The sheets as they lie once they're taped are measured from the middle of the drawing, and each
 // sheet from its top left corner. Both are in millimetres, and y points down.
@@ -14,7 +15,17 @@ const mark_reach = 3.0
 // A mark keeps this far from each end of its overlap, clear of the one that crosses it there.
 const mark_inset = 20.0
 
-pub data Poster { grid: Grid, diagram: Diagram }
+// A cake, or a panel of the card. `center` is its middle, in its own units, and each of those
+// prints as `zoom` millimetres. One that's to be cut out has the width and height to cut it to.
+pub data Figure {
+  diagram: Diagram,
+  frame: Html = "",
+  center: Point = point(0.0, 0.0),
+  zoom: F64 = 1.0,
+  cut_out: Point? = none,
+}
+
+pub data Poster { grid: Grid, figure: Figure }
 
 fn Poster.window(self, cell: Cell) -> Bounds {
   extent = @grid.paper.window().millimetres()
@@ -26,11 +37,12 @@ fn Poster.window(self, cell: Cell) -> Bounds {
 
 // Returns the part of the drawing that lies under this part of the taped sheets.
 fn Poster.under(self, area: Bounds) -> Bounds {
-  Bounds.of([area.low, area.high].map(spot => if @grid.is_turned {
-    point(spot.y, -spot.x)
-  } else {
-    spot
-  }))
+  corners = [area.low, area.high].map(spot => {
+    upright = if @grid.is_turned { point(spot.y, -spot.x) } else { spot }
+    @figure.center + upright.scale(1.0 / @figure.zoom)
+  })
+
+  Bounds.of(corners)
 }
 
 // Returns the line down the middle of a window's overlap with each neighbor to its right or below.
@@ -51,7 +63,7 @@ fn Poster.marks(self, seam: Segment) -> List<Point> {
   [(seam.from, seam.to), (seam.to, seam.from)].map(((end, other)) => {
     inward = (other - end).normalize_or_zero()
     spots = List.filled_by(25, step => end + inward.scale(mark_inset + 2.0 * F64(step)))
-    spots.min_by(spot => @diagram.clutter(@under(Bounds.of([spot]).grown(mark_reach + 1.0))))
+    spots.min_by(spot => @figure.diagram.clutter(@under(Bounds.of([spot]).grown(mark_reach + 1.0))))
       else panic("there are spots to try")
   })
 }
@@ -75,18 +87,29 @@ fn dotted(corners: [Point]) -> Html {
     """
 }
 
+// Draws the figure with its middle at this spot on a sheet. `shown` is as much of its diagram as
+// the sheet needs.
+fn Figure.draw(self, shown: Diagram, middle: Point, is_turned: Bool) -> Html {
+  angle = if is_turned { 90 } else { 0 }
+  zoom = @zoom.to_fixed(9).without_trailing_zeros()
+  drawing: Html = """
+    <g class="drawing" transform="translate({coordinates(middle)}) rotate({angle}) scale({zoom}) translate({coordinates(point(0.0, 0.0) - @center)})">
+    {@frame}{shown.markup()}</g>
+
+    """
+
+  extent = @cut_out else return drawing
+  half = (if is_turned { point(extent.y, extent.x) } else { extent }).scale(0.5)
+  corners = [(-1.0, -1.0), (1.0, -1.0), (1.0, 1.0), (-1.0, 1.0), (-1.0, -1.0)]
+  "{drawing}{dotted(corners.map(((x, y)) => middle + half.times(point(x, y))))}"
+}
+
 // Draws what one window shows, where it goes on its sheet. It's for the sheet to clip that.
 pub fn Poster.draw(self, cell: Cell) -> Html {
   window = @window(cell)
   middle = @grid.paper.window_bounds().low - window.low
-  angle = if @grid.is_turned { 90 } else { 0 }
-  var parts: List<Html> = [
-    """
-      <g class="drawing" transform="translate({coordinates(middle)}) rotate({angle})">
-      {@diagram.within(@under(window)).markup()}</g>
-
-      """,
-  ]
+  shown = @figure.diagram.within(@under(window))
+  var parts: List<Html> = [@figure.draw(shown, middle, @grid.is_turned)]
 
   // Both sheets at a join take its marks from the same seam. Only the one that goes on top is
   // trimmed.
@@ -102,4 +125,25 @@ pub fn Poster.draw(self, cell: Cell) -> Html {
   }
 
   "{parts}"
+}
+
+fn how_many(length: F64, room: F64) -> Int {
+  (room / length).floor().to_int() else panic("a cut-out has a size")
+}
+
+// Draws cut-outs of one size side by side, in the middle of one window. They have to fit it, either
+// upright or turned.
+pub fn gathered(figures: [Figure], extent: Point, window: Bounds) -> Html {
+  room = window.extent()
+  is_turned = how_many(extent.x, room.x) * how_many(extent.y, room.y) < figures.size
+  step = if is_turned { point(extent.y, extent.x) } else { extent }
+  columns = min(figures.size, how_many(step.x, room.x))
+  rows = figures.size.ceil_div(columns)
+  first = window.center() - step.times(point(F64(columns - 1), F64(rows - 1))).scale(0.5)
+  drawn = List.filled_by(figures.size, at => {
+    middle = first + step.times(point(F64(at % columns), F64(at / columns)))
+    figures[at].draw(figures[at].diagram, middle, is_turned)
+  })
+
+  "{drawn}"
 }

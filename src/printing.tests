@@ -1,4 +1,6 @@
-// Tapes printed sheets together as the baker would, and checks that they're the template again.
+// Tapes printed sheets together as the baker would, and checks that they're the template and
+// the card again.
+import ./card
 import ./guide { Guide }
 import ./order { Order, Support, Tier }
 import ./paper { PrintedTier, Spot, Stroke }
@@ -62,6 +64,12 @@ fn check_strokes(printed: [Stroke], wanted: [Stroke], window: Stroke) {
 
 fn dots(spots: [Spot]) -> List<Stroke> { spots.map(spot => Stroke { from: spot, to: spot }) }
 
+fn check_lines(printed: PrintedTier, wanted: PrintedTier, window: Stroke) {
+  check_strokes(printed.outline, wanted.outline, window)
+  check_strokes(printed.cuts, wanted.cuts, window)
+  check_strokes(dots(printed.crosses), dots(wanted.crosses), window)
+}
+
 // Checks that the sheets are the fewest that cover this box of the original, that each label says
 // where its sheet goes, and that once they're taped they show the original's lines. Returns the
 // original as it should lie on each sheet.
@@ -92,9 +100,7 @@ fn check_taped(taped: [Taped], name: Str, original: PrintedTier, box: Stroke) ->
     })
 
     [printed] = each.sheet.drawings else panic("a sheet shows no other cake")
-    check_strokes(printed.outline, wanted.outline, window)
-    check_strokes(printed.cuts, wanted.cuts, window)
-    check_strokes(dots(printed.crosses), dots(wanted.crosses), window)
+    check_lines(printed, wanted, window)
     views.push(wanted)
   }
 
@@ -133,6 +139,72 @@ fn check_numbers(taped: [Taped], views: [PrintedTier]) {
   expect whole == Set.of(views[0].labels.map(label => label.text))
 }
 
+// Returns each box that a dotted line runs all the way around.
+fn cut_outs(sheet: PrintedSheet) -> List<Stroke> {
+  sheet.trims.filter(trim => trim.size == 5).map(trim => paper.span(paper.joining(trim)))
+}
+
+fn colors(panel: PrintedTier) -> List<Stroke> {
+  panel.tints.map(tint => paper.span(tint.edges())) + dots(panel.labels.map(label => label.foot))
+}
+
+// A6 panels are whole and apart on their sheets, each inside a line of its own size.
+fn check_small_panels(panels: [PrintedTier], printed: [PrintedSheet], stock: Paper) {
+  groups = panels.chunks(if stock is :a3 { 4 } else { 2 }).list()
+  expect printed.size == groups.size
+  for place, sheet in printed {
+    boxes = cut_outs(sheet)
+    expect sheet.marks.is_empty()
+    expect sheet.drawings.size == groups[place].size and boxes.size == groups[place].size
+    is_turned = stock is not :a3 and boxes.size == 2
+    for at, box in boxes {
+      expect is_same(
+        minus(box.to, box.from),
+        if is_turned { (148.0, 105.0) } else { (105.0, 148.0) },
+      )
+      expect is_inside(box.from, sheet.window, 1.0) and is_inside(box.to, sheet.window, 1.0)
+      expect boxes[..at].all(other => other.to.0 <= box.from.0 or other.to.1 <= box.from.1)
+      wanted = taping.moved(groups[place][at], spot => {
+        (x, y) = minus(spot, (52.5, 74.0))
+        plus(box.at(0.5), if is_turned { (-y, x) } else { (x, y) })
+      })
+
+      check_lines(sheet.drawings[at], wanted, sheet.window)
+      check_strokes(colors(sheet.drawings[at]), colors(wanted), sheet.window)
+    }
+  }
+}
+
+// The sheets have each of the card's panels at its size, with its colored shapes and its numbers.
+fn check_card(card_svg: Str, printed: [PrintedSheet], stock: Paper) {
+  zoom = paper.page(card_svg).zoom
+  var panels = paper.read(card_svg)
+  for at, edit panel in panels {
+    panel = taping.moved(panel, ((x, y)) => (zoom * (x - 105.0 * F64(at)), zoom * y))
+  }
+
+  if zoom == 1.0 {
+    check_small_panels(panels, printed, stock)
+    return
+  }
+
+  var used = 0
+  for at, panel in panels {
+    taped = taping.tape(printed[used..])
+    box = Stroke { from: (0.0, 0.0), to: (105.0 * zoom, 148.0 * zoom) }
+    views = check_taped(taped, "Card · Tier {at + 1} of {panels.size}", panel, box)
+    for place, each in taped {
+      check_strokes(colors(each.sheet.drawings[0]), colors(views[place]), each.sheet.window)
+      [line] = cut_outs(each.sheet) else panic("a panel has a line around it")
+      expect line.length().is_near(box.length(), 0.01)
+    }
+
+    used += taped.size
+  }
+
+  expect used == printed.size
+}
+
 fn printed_sheets(guide: Guide, stock: Paper) -> List<PrintedSheet> {
   taping.read(sheets.draw(guide, :en, stock).html)
 }
@@ -167,7 +239,8 @@ pub fn check(guide: Guide, stock: Paper) {
   }
 
   expect used == printout.template_sheets and used == stock.template_sheets(guide.order)
-  expect used == printed.size
+  expect used + printout.card_sheets == printed.size
+  check_card(card.draw(guide, :en), printed[used..], stock)
 }
 
 const wedding_json: [u8] = embed "../examples/wedding.json"
@@ -211,4 +284,22 @@ test "the marks keep off the numbers and the supports" {
       expect drawing.labels.all(label => paper.distance(label.disc.center, mark) > 4.0 + 3.0)
     }
   }
+}
+
+test "A6 panels go two to a sheet, or four on A3" {
+  count = each(1..=5)
+  guide = Guide(Order { guests: 2 * count, tiers: List.filled(count, round_tier(10, 5)) })
+  for stock in Paper.all { check(guide, stock) }
+}
+
+test "a card that has grown is spread over sheets, with none of its panels shrunk" {
+  set_time_limit(120s)
+  long = Tier {
+    outline: :numeral(order.Numeral { digits: "1111111", length: 20, width: 17 }),
+    height: 5,
+  }
+
+  guide = Guide(Order { guests: 115, tiers: [round_tier(10, 5), long], tolerance_percent: 50 })
+  expect paper.page(card.draw(guide, :en)).zoom > 2.0
+  for stock in Paper.all { check(guide, stock) }
 }

@@ -1,18 +1,19 @@
 // The guide on the shop's own paper: one HTML file, with an SVG sheet for each page.
 import markup
+import ./card { Card }
 import ./diagram { number }
 import ./geometry { Bounds }
 import ./guide { Guide }
-import ./poster { Poster }
+import ./poster { Figure, Poster }
 import ./svg { Column }
 import ./template
-import ./tiling { Paper }
+import ./tiling { Extent, Paper }
 import ./wording { Language }
 
 // The caption says what the window shows.
 data Sheet { caption: Text, window: Html }
 
-pub data Printout { paper: Paper, html: Text, template_sheets: Int }
+pub data Printout { paper: Paper, html: Text, template_sheets: Int, card_sheets: Int }
 
 fn spread(drawing: Poster, name: Str, language: Language) -> List<Sheet> {
   drawing.grid.cells().map(cell => Sheet {
@@ -31,8 +32,35 @@ fn tier_sheets(guide: Guide, tier: Int, language: Language, paper: Paper) -> Lis
   )
   var sheets = List<Sheet>()
   for at, grid in grids {
-    cake = Poster { grid, diagram: diagrams[at] }
+    cake = Poster { grid, figure: Figure { diagram: diagrams[at] } }
     sheets.append(spread(cake, language.cake_name(guide, tier, at), language))
+  }
+
+  sheets
+}
+
+fn card_sheets(guide: Guide, language: Language, paper: Paper) -> List<Sheet> {
+  Card { panels, zoom } = Card(guide, language)
+  extent = card.panel_extent.scale(zoom)
+  figures = panels.map(panel => Figure {
+    diagram: panel.diagram,
+    frame: panel.frame,
+    center: panel.center,
+    zoom,
+    cut_out: extent,
+  })
+
+  if zoom == 1.0 {
+    return figures.chunks(paper.panels_per_sheet).map(group => Sheet {
+      caption: language.cutting_out(),
+      window: poster.gathered(group, extent, paper.window_bounds()),
+    })
+  }
+
+  grid = paper.cover(Extent.of(extent))
+  var sheets = List<Sheet>()
+  for tier, figure in take figures {
+    sheets.append(spread(Poster { grid, figure }, language.panel_name(guide, tier), language))
   }
 
   sheets
@@ -104,6 +132,8 @@ fn document(title: Str, language: Language, paper: Paper, pages: [Html]) -> Html
 pub fn draw(guide: Guide, language: Language, paper: Paper) -> Printout {
   var sheets = List<Sheet>()
   for tier in 0..guide.order.tiers.size { sheets.append(tier_sheets(guide, tier, language, paper)) }
+  template_sheets = sheets.size
+  sheets.append(card_sheets(guide, language, paper))
 
   title = language.title(guide)
   pages = List.filled_by(sheets.size, at => {
@@ -112,5 +142,5 @@ pub fn draw(guide: Guide, language: Language, paper: Paper) -> Printout {
   })
 
   html = document(title, language, paper, pages).into_text()
-  Printout { paper, html, template_sheets: sheets.size }
+  Printout { paper, html, template_sheets, card_sheets: sheets.size - template_sheets }
 }

@@ -22,3 +22,13 @@ test "each sheet has the title and a ruler of 10 cm" {
   expect taping.read(html).all(sheet => sheet.words[0] == "Ana &amp; &lt;b&gt;João")
   expect html.count(" v-2.5 v2.5 h10".repeat(10) + " v-2.5\"") == html.count("<svg")
 }
+
+test "the card's sheets have its words" {
+  guide = Guide(Order { guests: 25, tiers: [round_tier(15, 10), round_tier(30, 10)] })
+  html = draw(guide, :en, :a4).html
+  last = html.split_text("<svg").last() else panic("it has sheets")
+  expect last.contains(">Card · Cut it out along the dotted lines.<")
+  for line in card.draw(guide, :en).lines() {
+    if line.starts_with("<text") { expect last.contains(line) }
+  }
+}

@@ -6,10 +6,10 @@ import ./geometry { Bounds, Point, point }
 import ./order { Order }
 import ./outlines
 
-pub table Paper | title: Str | width: Int | height: Int {
-  a4            | "A4"       | 210_000    | 297_000
-  a3            | "A3"       | 297_000    | 420_000
-  letter        | "Letter"   | 215_900    | 279_400
+pub table Paper | title: Str | width: Int | height: Int | panels_per_sheet: Int {
+  a4            | "A4"       | 210_000    | 297_000     | 2
+  a3            | "A3"       | 297_000    | 420_000     | 4
+  letter        | "Letter"   | 215_900    | 279_400     | 2
 }
 
 // A sheet has a blank margin, then a label along the top, and the rest is its window.

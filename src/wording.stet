@@ -69,6 +69,14 @@ pub fn Language.cake_name(self, guide: Guide, tier: Int, at: Int) -> Text {
   @pick("{name}, algarismo {at + 1} de {count}", "{name}, digit {at + 1} of {count}")
 }
 
+pub fn Language.panel_name(self, guide: Guide, tier: Int) -> Text {
+  "{@pick("Cartão", "Card")} · {@tier_name(guide, tier)}"
+}
+
+pub fn Language.cutting_out(self) -> Text {
+  @pick("Cartão · Recorte nas linhas pontilhadas.", "Card · Cut it out along the dotted lines.")
+}
+
 // Says where a sheet goes among its drawing's others, and which way up that drawing is.
 pub fn Language.whereabouts(self, grid: Grid, cell: Cell) -> Text {
   place = @pick(
