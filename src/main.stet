@@ -1,4 +1,4 @@
-// cakecut ORDER FOLDER [--language pt|en]
+// cakecut ORDER FOLDER [--language pt|en] [--paper a4|a3|letter]
 //
 // Reads a baker's order, works out how to cut the cake, and saves the guide in a folder.
 import cli
@@ -8,8 +8,10 @@ import ./card
 import ./guide { Guide, Refusal }
 import ./order { Order }
 import ./report
+import ./sheets { Printout }
 import ./slabs { MisplacedSupport }
 import ./template
+import ./tiling { Paper }
 import ./wording { Language }
 
 // Divides a cake into equal servings, and saves a guide to cutting them.
@@ -17,11 +19,14 @@ data Options {
   order: cli.File,           // the order, as JSON
   folder: cli.File,          // where template.svg and card.svg are saved
   language: Language = :pt,  // the guide's language
+  paper: Paper?,             // also save sheets.html, to print on this paper
 }
 
 Options is cli.Cli {
-  order as "ORDER", folder as "FOLDER", language as "--language"
+  order as "ORDER", folder as "FOLDER", language as "--language", paper as "--paper"
 }
+
+const max_template_sheets = 100
 
 // The ways that a run can fail. Each one holds the message for the baker.
 type Failure = no_layout(Text) | bad_order(Text) | write_failed(Text)
@@ -36,6 +41,13 @@ fn read_order(file: Path) -> Order {
   order.read(source) catch e { fail Failure.bad_order("the order isn't valid: {e}") }
 }
 
+fn check_sheet_count(wanted: Order, paper: Paper) {
+  count = paper.template_sheets(wanted)
+  if count > max_template_sheets {
+    fail Failure.bad_order(report.too_many_sheets(count, max_template_sheets, paper))
+  }
+}
+
 fn plan(wanted: Order) -> Guide {
   Guide(wanted) catch e {
     match e {
@@ -46,25 +58,33 @@ fn plan(wanted: Order) -> Guide {
   }
 }
 
-// The old card goes first and the new one comes last, so that however a run ends, a card is never
-// beside another order's template.
-fn save(guide: Guide, language: Language, folder: Path) {
+// The old sheets and card go first and the new ones come last, so that however a run ends, none of
+// the three files is beside another order's.
+fn save(guide: Guide, language: Language, printout: Printout?, folder: Path) {
   template_svg = template.draw(guide, language)
   card_svg = card.draw(guide, language)
   io.make_folders(folder)
   _lock = io.lock("{folder}/")
+  io.remove("{folder}/sheets.html")
   io.remove("{folder}/card.svg")
   io.save("{folder}/template.svg", template_svg)
   io.save("{folder}/card.svg", card_svg)
+  if printout is some(made) { io.save("{folder}/sheets.html", made.html) }
 }
 
 fn run(options: Options) {
-  guide = plan(read_order(options.order.path()))
-  save(guide, options.language, options.folder.path()) catch e {
+  wanted = read_order(options.order.path())
+
+  // This comes before the search, which can take minutes and may find no layout.
+  if options.paper is some(paper) { check_sheet_count(wanted, paper) }
+
+  guide = plan(wanted)
+  printout = options.paper.map(paper => sheets.draw(guide, options.language, paper))
+  save(guide, options.language, printout, options.folder.path()) catch e {
     fail Failure.write_failed("the guide wasn't saved: {e}")
   }
 
-  io.write_stdout(report.summary(guide)) catch e { fail Failure.write_failed("{e}") }
+  io.write_stdout(report.summary(guide, printout)) catch e { fail Failure.write_failed("{e}") }
 }
 
 fn report_error(exit_code: u8, message: Str) -> u8 {

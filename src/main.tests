@@ -122,13 +122,238 @@ test "two runs into one folder leave one order's guide" with scenarios {
 
 test "a card is never left beside another order's template"
     with Fs, Disk, FileInfo, FileControl = FakeDisk.new() {
-  save(Guide(Order { guests: 2, tiers: [round_tier(20, 5)] }), :en, "out")
+  save(Guide(Order { guests: 2, tiers: [round_tier(20, 5)] }), :en, none, "out")
   Disk.power_loss_after = each(0..16)
-  save(Guide(Order { guests: 3, tiers: [round_tier(20, 5)] }), :en, "out") catch io.Error(_) {}
+  save(
+    Guide(Order { guests: 3, tiers: [round_tier(20, 5)] }),
+    :en,
+    none,
+    "out",
+  ) catch io.Error(_) {}
   Disk.restart(each(0..4))
 
   sheet = io.read_text("out/template.svg")
   if io.exists("out/card.svg") {
     expect io.read_text("out/card.svg").contains("3 servings") == sheet.contains("3 servings")
+  }
+}
+
+// Runs an order that has to be accepted, and returns the summary.
+fn print_order(json: Str, options: Str) -> Text {
+  write_file("order.json", json)
+  outcome = run_command("order.json out {options}")
+  expect outcome.exit_code == 0 and outcome.stderr == ""
+  expect outcome.stdout.contains("\n{saved("sheets.html").count("<svg")} sheets of ")
+  outcome.stdout
+}
+
+test "a cake that fits a sheet exactly takes one" with scenarios {
+  json = """
+    \{"guests": 12, "tiers": [
+      \{"outline": \{"shape": "round", "diameter": 18}, "height": 8}
+    ]}
+    """
+
+  with_tool(() => {
+    expect print_order(json, "--paper a4") == """
+      12 servings, within 0.0% of each other (tolerance 10%)
+        tier 1: 12 servings of about 170 ml
+      2 sheets of A4: 1 for the template and 1 for the card
+
+      """
+  })
+}
+
+test "each tier takes the fewest sheets, to a tenth of a millimetre" with scenarios {
+  json = """
+    \{"guests": 70, "tiers": [
+      \{"outline": \{"shape": "round", "diameter": 18.01}, "height": 8},
+      \{"outline": \{"shape": "round", "diameter": 25.2}, "height": 8},
+      \{"outline": \{"shape": "round", "diameter": 36.01}, "height": 8}
+    ]}
+    """
+
+  with_tool(() => {
+    expect print_order(json, "--paper a4") == """
+      70 servings, within 2.2% of each other (tolerance 10%)
+        tier 1: 10 servings of about 204 ml
+        tier 2: 20 servings of about 200 ml
+        tier 3: 40 servings of about 204 ml
+      12 sheets of A4: 10 for the template and 2 for the card
+
+      """
+  })
+}
+
+test "each digit takes its own sheets, turned to save some" with scenarios {
+  json = """
+    \{"title": "15 anos da Júlia", "guests": 40, "tiers": [
+      \{"outline": \{"shape": "numeral", "length": 35, "digits": "15", "width": 24}, "height": 6}
+    ]}
+    """
+
+  with_tool(() => {
+    expect print_order(json, "--paper a4") == """
+      40 servings, within 2.0% of each other (tolerance 10%)
+        tier 1: 40 servings of about 160 ml
+      5 sheets of A4: 4 for the template and 1 for the card
+
+      """
+  })
+}
+
+const wedding_json: Str = embed "../examples/wedding.json"
+
+test "the wedding's card takes one sheet of A3" with scenarios {
+  with_tool(() => {
+    expect print_order(wedding_json, "--paper a3") == """
+      90 servings, within 2.9% of each other (tolerance 5%)
+        tier 1: 10 servings of about 114 ml
+        tier 2: 26 servings of about 116 ml
+        tier 3: 54 servings of about 117 ml
+      5 sheets of A3: 4 for the template and 1 for the card
+
+      """
+  })
+}
+
+test "Letter's window is shorter than A4's" with scenarios {
+  json = """
+    \{"guests": 20, "tiers": [
+      \{"outline": \{"shape": "round", "diameter": 24}, "height": 7}
+    ]}
+    """
+
+  with_tool(() => {
+    expect print_order(json, "--paper letter --language en") == """
+      20 servings, within 0.0% of each other (tolerance 10%)
+        tier 1: 20 servings of about 158 ml
+      5 sheets of Letter: 4 for the template and 1 for the card
+
+      """
+  })
+}
+
+test "a card that has grown takes a sheet for each panel" with scenarios {
+  set_time_limit(120s)
+  json = """
+    \{"guests": 232, "tiers": [
+      \{"outline": \{"shape": "round", "diameter": 20}, "height": 8},
+      \{"outline": \{"shape": "round", "diameter": 50}, "height": 8}
+    ]}
+    """
+
+  with_tool(() => {
+    expect print_order(json, "--paper a4") == """
+      232 servings, within 0.0% of each other (tolerance 10%)
+        tier 1: 32 servings of about 79 ml
+        tier 2: 200 servings of about 79 ml
+      10 sheets of A4: 8 for the template and 2 for the card
+
+      """
+  })
+}
+
+test "any other paper exits with 2" with scenarios {
+  name = each("a5", "A4", "a", "lett")
+  with_tool(() => {
+    write_order("order.json", 12, [round(18)])
+    outcome = run_command("order.json out --paper {name}")
+    expect outcome.exit_code == 2 and outcome.stdout == "" and outcome.stderr.contains("--paper")
+    expect read_file("out/template.svg") == none
+  })
+}
+
+test "a template of over 100 sheets exits with 2, even if no layout would pass" with scenarios {
+  with_tool(() => {
+    for guests in [4, 1_000_000] {
+      write_order("order.json", guests, [round(210)])
+      expect run_command("order.json out --paper a4") == CommandResult {
+        exit_code: 2,
+        stderr: "cakecut: the template would take 108 sheets of A4, and the most is 100. "
+          + "Without --paper, it's saved whole for a print shop.\n",
+      }
+    }
+
+    expect run_order(4, [round(210)]).exit_code == 0
+  })
+}
+
+test "the limit is on the template's sheets, and 100 are allowed" with scenarios {
+  with_tool(() => {
+    write_order("order.json", 100, List.filled(100, round(5)))
+    expect run_command("order.json out --paper a4").stdout
+      .ends_with("150 sheets of A4: 100 for the template and 50 for the card\n")
+    write_order("order.json", 101, List.filled(101, round(5)))
+    expect run_command("order.json out --paper a4").exit_code == 2
+  })
+}
+
+fn saved_files() -> List<Text?> {
+  ["template.svg", "card.svg", "sheets.html"].map(name => read_file("out/{name}"))
+}
+
+test "the paper changes neither the template nor the card" with scenarios {
+  paper = each(Paper.all)
+  guide = Guide(Order { guests: 5, tiers: [round_tier(10, 10), round_tier(20, 10)] })
+  with_tool(() => {
+    expect run_order(5, [round(10), round(20)]).exit_code == 0
+    plain = saved_files()
+    expect run_command("order.json out --paper {paper.name}").exit_code == 0
+    expect saved_files()[..2] == plain[..2]
+    expect saved("sheets.html") == sheets.draw(guide, :pt, paper).html
+    expect run_command("order.json out --paper {paper.name} --language en").exit_code == 0
+    expect saved("sheets.html") == sheets.draw(guide, :en, paper).html
+  })
+}
+
+test "a refused order leaves the old sheets, and a guide without paper removes them"
+    with scenarios {
+  with_tool(() => {
+    write_order("order.json", 8, [round(20)])
+    expect run_command("order.json out --paper a4").exit_code == 0
+    before = saved_files()
+    expect before.all(file => file is not none)
+
+    expect run_order(22, [round(10)]).exit_code == 1
+    expect run_command("order.json out --paper a3").exit_code == 1
+    write_order("order.json", 4, [round(210)])
+    expect run_command("order.json out --paper a4").exit_code == 2
+    expect saved_files() == before
+
+    expect run_order(6, [round(20)]).exit_code == 0
+    expect read_file("out/sheets.html") == none
+  })
+}
+
+test "two runs into one folder leave no sheets beside the other's guide" with scenarios {
+  second = each("three.json out", "three.json out --paper a3")
+  with_tool(() => {
+    write_order("two.json", 2, [round(20)])
+    write_order("three.json", 3, [round(20)])
+    check_concurrent("two.json out --paper a4", second)
+  })
+}
+
+fn save_on_paper(guests: Int, paper: Paper?) {
+  guide = Guide(Order { guests, tiers: [round_tier(20, 5)] })
+  save(guide, :en, paper.map(chosen => sheets.draw(guide, :en, chosen)), "out")
+}
+
+test "sheets are never left beside another order's template or card"
+    with Fs, Disk, FileInfo, FileControl = FakeDisk.new() {
+  save_on_paper(2, :a4)
+  (steps, paper) = (each(0..=24), each(none, some(Paper.a4)))
+  Disk.power_loss_after = steps
+  save_on_paper(3, paper) catch io.Error(_) {
+    // The last power loss comes after the whole save, so every moment before it is tried.
+    expect steps < 24
+  }
+
+  Disk.restart(each(0..4))
+  if io.exists("out/sheets.html") {
+    is_new = io.read_text("out/sheets.html").contains("3 servings")
+    expect io.read_text("out/template.svg").contains("3 servings") == is_new
+    expect io.read_text("out/card.svg").contains("3 servings") == is_new
   }
 }

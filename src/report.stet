@@ -1,9 +1,11 @@
 // What the baker is told. Tiers and supports are numbered from 1, in the order's own order.
 import ./guide { Guide, Refusal }
 import ./order { Order, Tolerance }
+import ./sheets { Printout }
 import ./slabs { MisplacedSupport }
+import ./tiling { Paper }
 
-pub fn summary(guide: Guide) -> Text {
+pub fn summary(guide: Guide, printout: Printout?) -> Text {
   (smallest, largest) = guide.volume_range()
   spread = F64(largest - smallest) / F64(smallest) * 100.0
   tolerance = guide.order.tolerance_percent.text().without_trailing_zeros()
@@ -16,7 +18,17 @@ pub fn summary(guide: Guide) -> Text {
     text.add("  tier {tier + 1}: {count.with_noun("serving", "servings")} of about {each} ml\n")
   }
 
+  if printout is some(made) {
+    text.add("{made.template_sheets + made.card_sheets} sheets of {made.paper.title}: ")
+    text.add("{made.template_sheets} for the template and {made.card_sheets} for the card\n")
+  }
+
   text
+}
+
+pub fn too_many_sheets(count: Int, limit: Int, paper: Paper) -> Text {
+  "the template would take {count} sheets of {paper.title}, and the most is {limit}. "
+    + "Without --paper, it's saved whole for a print shop."
 }
 
 pub fn refusal(reason: Refusal, order: Order) -> Text {
