@@ -141,6 +141,6 @@ pub fn draw(guide: Guide, language: Language, paper: Paper) -> Printout {
     page(paper, at, heading, sheets[at].window)
   })
 
-  html = document(title, language, paper, pages).into_text()
+  html = document(title, language, paper, pages).xml()
   Printout { paper, html, template_sheets, card_sheets: sheets.size - template_sheets }
 }

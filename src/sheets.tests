@@ -32,3 +32,8 @@ test "the card's sheets have its words" {
     if line.starts_with("<text") { expect last.contains(line) }
   }
 }
+
+test "a control character in a title is replaced, as it is on the card" {
+  guide = Guide(Order { title: "a\0b", guests: 1, tiers: [round_tier(10, 5)] })
+  expect taping.read(draw(guide, :en, :a4).html)[0].words[0] == "a\u{FFFD}b"
+}
