@@ -1,11 +1,13 @@
 // Draws orders at random. Each has to give a guide that keeps its promises, or be refused for a
 // reason that holds up when it's worked out again here.
 import math { pi }
-import ./guide { Refusal }
+import ./guide { Guide, Refusal }
 import ./order { Hundredths, Order, Outline, Support, Tier, Tolerance }
+import ./printing
 import ./promises { in_millimetres }
 import ./samples { Shape, outline }
 import ./slabs { MisplacedSupport }
+import ./tiling { Paper }
 
 // A sharing needs this much to spare, as NOTES.md says.
 const spare = 0.000_1
@@ -159,4 +161,20 @@ test "a cake of several tiers gets a fair guide, or a fair refusal" (
   tiers =
     [top.tier(guests, min_thickness)] + others.map(sketch => sketch.tier(guests, min_thickness))
   check(Order { guests, tiers, tolerance_percent, min_thickness })
+}
+
+test "a guide's sheets are its template and its card, on any paper" (
+  top: Sketch,
+  others: Sketches,
+  guests: Party,
+  min_thickness: Thickness,
+  stock: Paper,
+) {
+  set_time_limit(120s)
+  tiers =
+    [top.tier(guests, min_thickness)] + others.map(sketch => sketch.tier(guests, min_thickness))
+
+  // The widest tolerance leaves the fewest orders with no guide to print.
+  order = Order { guests, tiers, tolerance_percent: 100, min_thickness }
+  printing.check(Guide(order), stock) catch Refusal(reason) { check_refusal(order, reason) }
 }

@@ -14,4 +14,7 @@ grep -q "90 fatias" wedding/card.svg
 cmp wedding/template.svg again/template.svg
 cmp wedding/card.svg again/card.svg
 
+"$PROGRAM" "$examples/wedding.json" wedding --paper a4 | tail -n 1 > count.txt
+test "$(cat count.txt)" = "9 sheets of A4: 7 for the template and 2 for the card"
+
 "$PROGRAM" --help | grep -q usage
