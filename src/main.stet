@@ -58,14 +58,23 @@ fn plan(wanted: Order) -> Guide {
   }
 }
 
+fn remove_sheets(folder: Path) {
+  claim if succeeds { io.remove returned _ }
+
+  io.remove("{folder}/sheets.html")
+}
+
 // The old sheets and card go first and the new ones come last, so that however a run ends, none of
 // the three files is beside another order's.
 fn save(guide: Guide, language: Language, printout: Printout?, folder: Path) {
+  // No file is written until the old sheets are gone.
+  claim before io.save(_, _) { remove_sheets(folder) returned _ }
+
   template_svg = template.draw(guide, language)
   card_svg = card.draw(guide, language)
   io.make_folders(folder)
   _lock = io.lock("{folder}/")
-  io.remove("{folder}/sheets.html")
+  remove_sheets(folder)
   io.remove("{folder}/card.svg")
   io.save("{folder}/template.svg", template_svg)
   io.save("{folder}/card.svg", card_svg)
