@@ -11,11 +11,22 @@ makes a guide to slip into the box. Build it with `stet release -o out/cakecut`,
 
 That saves two files in the folder, in Portuguese, or in English with `--language en`:
 - **template.svg** has each tier at full size, with its cuts numbered. Print it at 100%, on large
-  paper or with the printer's poster mode, and check the 10 cm ruler at the top.
+  paper, and check the 10 cm ruler at the top.
 - **card.svg** shows the cutting order, on an A6 panel for each tier.
 
+With `--paper a4`, `a3` or `letter` it also saves **sheets.html**, for the shop's own printer, and
+the summary ends with a line such as:
+
+    9 sheets of A4: 7 for the template and 2 for the card
+
+Open that file in a browser and print it at 100%. Each tier or digit has its own sheets, labeled by
+row and column. Trim along the dotted blue lines, lay each sheet on its neighbor so that the blue
+diamonds match, and tape them. The card comes last, to be cut out. A template may take up to 100
+sheets. A guide that's saved without `--paper` removes the folder's old sheets.
+
 It exits with 1 if no layout passes, and says why and what to try. It exits with 2 for a mistake in
-the order, and with 3 if the guide can't be saved or its summary can't be printed.
+the order or the options, or a template of too many sheets, and with 3 if the guide can't be saved or
+its summary can't be printed.
 
 A party cake takes under a second, and 10,000 servings take about half a minute. Refusing a large
 cake that nearly fits can take a few minutes.
@@ -56,9 +67,13 @@ Lengths are in centimetres, from 0.1 to 1000, with up to two decimal places.
 - The test of tolerance passes exactly when no measured volume exceeds another by more than the
   tolerance. Measuring the volumes is only tested.
 - No file is saved or removed unless a guide was made.
+- Saving a guide writes no file until its step that removes the old sheets has succeeded. That it
+  removes the right file, and that new sheets come last, is only tested.
+- The rows and columns chosen for a drawing of a given size cover it with 5 mm to spare, no other
+  choice takes fewer sheets, and it's turned only if that saves one. Measuring a cake, and drawing it
+  on those sheets, are only tested.
 
-These proofs stop at the guide in memory, before it's drawn. None of them says that an order is ever
-accepted.
+None of these proofs covers what's drawn, and none says that an order is ever accepted.
 
 **Checked on every run,** on the finished pieces. It's proved that no guide is made without this.
 - The cakes that were cut are the ones that the order gives, in order, with their supports' holes.
@@ -78,6 +93,10 @@ read the SVG files back with models that call none of the program.
   edges come closest, so a long tapering tail is judged by the program alone.
 - Each number sits on its own cut or points at it, clear of other cuts, numbers and supports.
 - The template is full size, with the supports where they were ordered, and the card shows the same.
+- Taped by their marks, each cake's sheets are its template, with each number whole on some sheet,
+  and the card's sheets are the card. The paper changes neither of those files.
+- A power cut while saving, or two runs at once, never leaves sheets beside another order's files.
+- Chromium prints the wedding's sheets one to a page, on each paper. No other browser was tried.
 - A title stays inside the card's border, going by the widths of one font.
 - A refusal for too few guests, too many, or uneven shares is right, and the tolerance that it
   advises is the least that shares the servings.
