@@ -1,10 +1,10 @@
 # Notes
 
 ## Open questions about the spec
-- **Does a roomy tier's panel grow along with a crowded one's?** It does on card.svg, and nothing is
-  to be shrunk, so it does on the sheets too. Then every panel gets sheets of its own.
-- **Should the card's sheets have a limit?** Only the template's have one. A crowded numeral with
-  dozens of digits can have a card of hundreds of sheets.
+- **May wedges differ in angle, to make up for the supports' holes?** The ticket says that they're
+  equal, so an order is refused if its holes put the wedges outside the tolerance (rule 3).
+- **May a support's hole part a wedge from its tip, if that's only a crumb?** It may not (rules 1
+  and 2). So a 1.2 cm dowel that's 1 cm from the middle gets 12 wedges refused.
 
 ## Rules that must always hold
 1. Making the cuts on the guide gives exactly the number of servings ordered, with no cake left over.
@@ -17,6 +17,7 @@
    cut, number and support, and nothing lost at a join.
 8. The paper never changes the cuts or the servings.
 9. However a run ends, sheets are never left beside another order's template or card.
+10. In a tier of wedges, every cut points at the middle, and every guest gets some of the outer edge.
 
 ## Other rules
 - The guest count is for the whole cake, with one serving for each guest.
@@ -47,10 +48,11 @@
   walls that are each thinner than that. One such wall beside a hole does no harm.
 - A serving that's riddled with supports, with over 10,000 ways to tear between them, counts as too
   thin.
-- Each cut goes from edge to edge of one piece, across any holes, at a multiple of 15°. Level and
-  upright cuts are preferred, so a round cake is usually cut in rows and not in wedges.
+- Unless a tier asks for wedges, each cut goes from edge to edge of one piece, across any holes, at a
+  multiple of 15°. Level and upright cuts are preferred, so a round cake is usually cut in rows.
 - If a tier's share is too thin, other tiers take more servings, as far as the tolerance allows.
-- A refusal as too thin names the first tier whose share was too thin. A later one may be too.
+- A refusal as too thin names the first tier whose share was too thin, looking at tiers of wedges
+  before the others. Another may be too.
 - A sharing needs 0.01% to spare, so one that's exactly at the tolerance is refused, and the baker is
   told the tolerance that it needs.
 - Cuts are numbered from 1 in each tier. The same order always gives the same guide.
@@ -58,10 +60,25 @@
   support. If the cut is too short or too crowded for that, the number stands beside it and points
   at its middle.
 - The card grows beyond A6 if its numbers would be too small to read, as with more than about 140
-  servings in a round tier, or with many digits.
+  servings or 100 wedges in a round tier, or with many digits. All of its panels grow together.
 - An unknown field in an order is refused.
 - A new guide replaces the folder's old one, and a refused order leaves the old one there. A run
   that's cut short may leave a template with no card, but never with another order's card.
+
+### Wedges
+- Only a round tier may ask for wedges. On any other it's a mistake in the order, which is reported
+  before the sheets are counted.
+- The tier's share is cut in wedges of equal angle, with one cut for each, from the middle to the edge.
+  Cut 1 points to the top of the drawing, and the rest follow clockwise. One serving isn't cut.
+- A cut is drawn from the very middle, even if a support's hole is there.
+- A wedge has to be thick enough to lift, as any serving does. A tier whose wedges don't pass is never
+  cut in rows instead.
+- A hole that two cuts cross would leave a wedge in two pieces, unless it covers the middle. Other
+  tiers then take more servings, as for a share that's too thin, or else the order is refused. A hole
+  that all but touches the middle or a cut, within about 1% of its radius, may count either way.
+- Each wedge is measured without its part of the holes. If that puts the servings outside the
+  tolerance, no other sharing is tried. The baker is told which tier's wedges differ most, and the
+  tolerance that the order needs.
 
 ### Sheets
 - Nothing is printed within 10 mm of the paper's edge. Inside that, the top 15 mm hold the label, and
@@ -83,9 +100,10 @@
   beyond the windows: then it points at its cut from inside them.
 - The card follows on new sheets, with a dotted line around each panel. A6 panels go two to a sheet,
   or four on A3, and are turned only if those on a sheet don't fit upright.
-- A panel that has grown is covered as a cake is, at the size that card.svg gives it. Its numbers stay
-  where they are, so one that has grown wider than an overlap may be whole only once it's taped.
+- If the card has grown, each panel is covered as a cake is, at the size that card.svg gives it, even
+  a roomy tier's. Its numbers stay where they are, so one that has grown wider than an overlap may be
+  whole only once it's taped.
 - A template of more than 100 sheets is refused with its count, before any other fault is looked for
-  in the cake.
+  in the cake. The card's sheets have no limit.
 - A refused order leaves the folder's old sheets. Any guide that's saved removes them first, with or
   without `--paper`, and new sheets are saved last.
