@@ -15,17 +15,17 @@ pub data Cut { segment: Segment, line: Line, chord_index: Int }
 // The left and right are those of someone who follows the cut.
 pub data Split { cut: Cut, left: Piece, right: Piece }
 
-data Crossing { edge: Int, spot: Point, is_entry: Bool }
-data Chord { entry: Crossing, exit: Crossing }
+pub data Crossing { edge: Int, spot: Point, is_entry: Bool }
+pub data Chord { entry: Crossing, exit: Crossing }
 
 // A hole that a cut divides, so that each side of it becomes a notch in one of the two pieces.
-data Notch { hole: Int, chord: Chord }
+pub data Notch { hole: Int, chord: Chord }
 
 pub fn Line.through(spot: Point, along: Point) -> Line { Line { along, level: along.cross(spot) } }
 
 // Returns the chords in order along the line. It's none if rounding has mixed up their ends, which
 // can happen where the line grazes a corner.
-fn chords(ring: [Point], line: Line) -> List<Chord>? {
+pub fn chords(ring: [Point], line: Line) -> List<Chord>? {
   var crossings = List<Crossing>()
   for at in 0..ring.size {
     Segment { from, to } = geometry.edge(ring, at)
@@ -44,7 +44,7 @@ fn chords(ring: [Point], line: Line) -> List<Chord>? {
 }
 
 // Returns the part of a ring that runs counterclockwise from one crossing to another.
-fn walk(ring: [Point], from: Crossing, to: Crossing) -> List<Point> {
+pub fn walk(ring: [Point], from: Crossing, to: Crossing) -> List<Point> {
   var path = List<Point>()
   path.reserve(ring.size + 2)
   path.push(from.spot)
