@@ -6,7 +6,7 @@ import io
 import system
 import ./card
 import ./guide { Guide, Refusal }
-import ./order { Order }
+import ./order { NotRound, Order }
 import ./report
 import ./sheets { Printout }
 import ./slabs { MisplacedSupport }
@@ -38,7 +38,12 @@ claim never uses files except [files.read, io.make_folders, io.lock, io.remove, 
 
 fn read_order(file: Path) -> Order {
   source = io.read(file) catch e { fail Failure.bad_order("{e}") }
-  order.read(source) catch e { fail Failure.bad_order("the order isn't valid: {e}") }
+  order.read(source) catch e {
+    match e {
+      NotRound(problem) => fail Failure.bad_order(report.not_round(problem))
+      else => fail Failure.bad_order("the order isn't valid: {e}")
+    }
+  }
 }
 
 fn check_sheet_count(wanted: Order, paper: Paper) {

@@ -357,3 +357,39 @@ test "sheets are never left beside another order's template or card"
     expect io.read_text("out/card.svg").contains("3 servings") == is_new
   }
 }
+
+// Adds the field `wedges` to a tier.
+fn with_wedges(tier: Str, value: Str = "true") -> Text {
+  "{tier.trim_suffix("}")}, \"wedges\": {value}}"
+}
+
+const heart_tier = `{"outline": {"shape": "heart", "length": 20}, "height": 7}`
+const zero_tier = `{"outline": {"shape": "numeral", "digits": "0", "length": 30}, "height": 7}`
+
+test "a heart or a numeral in wedges exits with 2, and so does any other value" with scenarios {
+  other = each(heart_tier, zero_tier)
+  with_tool(() => {
+    expect run_order(10, [with_wedges(other)]) == CommandResult {
+      exit_code: 2,
+      stderr: "cakecut: tier 1 has to be round to be cut in wedges\n",
+    }
+
+    expect run_order(1, [with_wedges(round(15)), with_wedges(other)]) == CommandResult {
+      exit_code: 2,
+      stderr: "cakecut: tier 2 has to be round to be cut in wedges\n",
+    }
+
+    outcome = run_order(8, [with_wedges(round(15), `"yes"`)])
+    expect outcome.exit_code == 2 and outcome.stdout == "" and outcome.stderr.contains("wedges")
+    expect read_file("out/template.svg") == none
+  })
+}
+
+test "a tier that declines wedges is cut as if it hadn't said" with scenarios {
+  tier = each(round(15), heart_tier, zero_tier)
+  with_tool(() => {
+    silent = (run_order(10, [tier]), saved_files())
+    expect silent.0.exit_code == 0
+    expect (run_order(10, [with_wedges(tier, "false")]), saved_files()) == silent
+  })
+}

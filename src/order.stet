@@ -22,7 +22,12 @@ pub data Order {
   min_thickness: Length = 2,
 } where not tiers.is_empty(), "a cake needs at least one tier"
 
-pub data Tier { outline: Outline, height: Length, supports: List<Support> = [] }
+pub data Tier {
+  outline: Outline,
+  height: Length,
+  supports: List<Support> = [],
+  wedges: Bool = false,
+}
 
 // A round dowel or pillar. Its position is measured right and up from the middle of the tier.
 pub data Support { x: Offset, y: Offset, diameter: Length }
@@ -33,6 +38,9 @@ pub data Round { diameter: Length }
 pub data Heart { length: Length, width: Length? }
 pub data Numeral { digits: Digits, length: Length, width: Length? }
 
+// A heart or a numeral that asks for wedges. Tiers are counted from 0.
+pub data NotRound { tier: Int }
+
 pub Order is Json
 pub Outline is Json { tag = :member("shape") }
 
@@ -41,7 +49,18 @@ fn is_numeral(text: Str) -> Bool {
 }
 
 // A misspelled field is refused, since skipping it could leave out a support or a tolerance.
-pub fn read(source: [u8]) -> Order { json.decode_strict<Order>(source) }
+pub fn read(source: [u8]) -> Order {
+  claim if succeeds {
+    every tier in result.tiers { not tier.wedges or tier.outline is :round(_) }
+  }
+
+  order = json.decode_strict<Order>(source)
+  if order.tiers.find_where(tier => tier.wedges and tier.outline is not :round(_)) is some(tier) {
+    fail NotRound { tier }
+  }
+
+  order
+}
 
 pub fn millimetres(centimetres: Offset) -> F64 { F64(centimetres.units) / 10.0 }
 

@@ -25,6 +25,9 @@ test "a mistake in an order is refused, and named" {
     (`"round", "diameter"`, `"numeral", "digits": "5a", "length"`, "must be digits"),
     (`"round", "diameter"`, `"numeral", "digits": "", "length"`, "must be digits"),
     ("7.5", `7.5, "suports": []`, "suports"),
+    ("7.5", `7.5, "wedges": "true"`, "wedges"),
+    ("7.5", `7.5, "wedges": 1`, "wedges"),
+    ("7.5", `7.5, "wedges": null`, "wedges"),
   ] {
     expect problem("\"guests\": 1, \"tiers\": [{tier.replace(right, wrong)}]").contains(name)
   }

@@ -1,6 +1,6 @@
 // What the baker is told. Tiers and supports are numbered from 1, in the order's own order.
 import ./guide { Guide, Refusal }
-import ./order { Order, Tolerance }
+import ./order { NotRound, Order, Tolerance }
 import ./sheets { Printout }
 import ./slabs { MisplacedSupport }
 import ./tiling { Paper }
@@ -55,4 +55,8 @@ pub fn refusal(reason: Refusal, order: Order) -> Text {
 pub fn misplaced(problem: MisplacedSupport) -> Text {
   "support {problem.support + 1} of tier {problem.tier + 1} has to be wholly inside the cake, "
     + "and clear of the other supports"
+}
+
+pub fn not_round(problem: NotRound) -> Text {
+  "tier {problem.tier + 1} has to be round to be cut in wedges"
 }
