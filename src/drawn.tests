@@ -98,6 +98,7 @@ fn check_refusal(order: Order, reason: Refusal) {
       smallest_serving = volumes.sum() / F64(order.guests) / (1.0 + spread)
       expect not is_roomy(order, order.tiers[tier], smallest_serving)
     }
+    :parted_wedge(_) | :uneven_wedges(_, _) => panic("no drawn order asks for wedges")
   }
 }
 

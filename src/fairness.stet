@@ -5,6 +5,7 @@ import ./layout { Layout }
 import ./lifting
 import ./order { Order, Tolerance, millimetres }
 import ./slabs { MisplacedSupport, Slab, Volume }
+import ./wedges
 
 // A slab, and how it's cut.
 pub data Division { slab: Slab, layout: Layout }
@@ -45,7 +46,11 @@ pub fn is_cake_ordered(order: Order, divisions: [Division]) -> Bool {
 
 // Whether making the layout's cuts on the slab, in order, gives exactly the layout's servings.
 pub fn Division.is_cut_as_shown(self) -> Bool {
-  knife.make_cuts(@slab.top, @layout.cuts) == @layout.servings
+  if @slab.wedges {
+    not @layout.servings.is_empty() and wedges.cut(@slab.top, @layout.servings.size) == @layout
+  } else {
+    knife.make_cuts(@slab.top, @layout.cuts) == @layout.servings
+  }
 }
 
 pub fn serves_everyone(order: Order, divisions: [Division]) -> Bool {

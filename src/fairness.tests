@@ -2,7 +2,7 @@ import ./geometry { point }
 import ./guide { Guide }
 import ./order { Round, Support, Tier }
 import ./piece { Piece }
-import ./samples { block, ring, round_tier }
+import ./samples { block, ring, round_tier, wedge_tier }
 
 const for_two = Order {
   guests: 2,
@@ -90,5 +90,23 @@ test "fair servings don't count if the cuts wouldn't give them" {
   }
 
   forged = Division { ..division, layout: Layout { ..division.layout, cuts } }
+  expect serves_everyone(order, [forged]) and not is_fair(order, [forged])
+}
+
+test "a tier of wedges isn't fair in rows, or with its cuts changed" {
+  order = Order { guests: 5, tiers: [wedge_tier(20, 5)] }
+  [division] = Guide(order).divisions else panic("there's one slab")
+  expect is_fair(order, [division])
+
+  var layout = copy division.layout
+  match each("rows", "missing", "early", "short", "off center") {
+    "rows" => layout = Guide(Order { ..order, tiers: [round_tier(20, 5)] }).divisions[0].layout
+    "missing" => { _ = layout.cuts.pop() }
+    "early" => layout.cuts.swap(1, 4)
+    "short" => layout.cuts[2].segment.to = layout.cuts[2].segment.to.scale(0.99)
+    else => layout.cuts[2].segment.from = point(0.1, 0.1)
+  }
+
+  forged = Division { ..division, layout }
   expect serves_everyone(order, [forged]) and not is_fair(order, [forged])
 }

@@ -1,11 +1,13 @@
 // Turns an order into a guide, or says why there can't be one.
 import ./fairness { Division }
+import ./geometry
 import ./layout { Layout }
 import ./lifting
 import ./order { Length, Order, Tenths, millimetres }
 import ./portions
 import ./sharing
 import ./slabs { Slab, Volume }
+import ./wedges
 
 // Only a guide is ever drawn, and only this module can make one.
 pub type Guide { pub readonly order: Order, pub readonly divisions: List<Division> }
@@ -34,8 +36,10 @@ pub type Guide { pub readonly order: Order, pub readonly divisions: List<Divisio
 pub type Refusal =
   | too_few_guests(slab_count: Int)
   | uneven(needed_percent: Tenths)  // with the tolerance that would allow the closest sharing
-  | too_small                       // the servings are too thin however they're cut
-  | too_thin(tier: Int)             // no layout was found for this tier's share
+  | too_small  // the servings are too thin however they're cut
+  | too_thin(tier: Int)  // no layout was found for this tier's share
+  | parted_wedge(tier: Int)  // a support's hole would leave a wedge in two pieces
+  | uneven_wedges(tier: Int, needed_percent: Tenths)  // the holes take too much from some of them
 
 // Misplacing the cuts, and drawing circles with straight edges, change the ratio between two
 // servings by less than this.
@@ -50,13 +54,62 @@ fn is_within_tolerance(ratio: F64, order: Order) -> Bool {
   ratio * (1.0 + placement_error) <= 1.0 + F64(order.tolerance_percent.units) / 1000.0
 }
 
-fn uneven(ratio: F64) -> Refusal {
+fn tolerance_for(ratio: F64) -> Tenths {
   percent = (ratio * (1.0 + placement_error) - 1.0) * 100.0
-  :uneven(Tenths.from_float(percent, :up) else panic("no slab is empty"))
+  Tenths.from_float(percent, :up) else panic("no slab is empty")
 }
 
-// Shares out the servings and lays out each slab. If a slab's share comes out too thin, the others
-// take more, for as long as the tolerance allows.
+// Fails with a Refusal unless each wedge is one piece that can be lifted.
+fn cut_wedges(slab: Slab, count: Int, thickness: F64) -> Layout {
+  // No wedge is thicker than its stretch of the edge is long.
+  if F64(count) * thickness > geometry.perimeter(slab.top.outer) {
+    fail Refusal.too_thin(slab.tier)
+  }
+
+  found = wedges.cut(slab.top, count) else fail Refusal.parted_wedge(slab.tier)
+  if not found.servings.all(wedge => lifting.can_lift(wedge, thickness)) {
+    fail Refusal.too_thin(slab.tier)
+  }
+
+  found
+}
+
+// Returns the volumes of the slab's smallest serving and of its largest. They differ only for
+// wedges, which can't move to make up for a hole.
+fn serving_range(slab: Slab, count: Int, thickness: F64) -> (F64, F64) {
+  mean = F64(slab.volume_of(slab.top)) / F64(count)
+  if not slab.wedges or slab.top.holes.is_empty() { return (mean, mean) }
+  found = cut_wedges(slab, count, thickness) catch Refusal(_) { return (mean, mean) }
+  volumes = found.servings.map(wedge => slab.volume_of(wedge)).sorted()
+  (F64(volumes[0]), F64(volumes[count - 1]))
+}
+
+// Returns the ratio of the largest serving to the smallest, as they'd be cut, and the tier whose
+// own servings differ most.
+fn spread(cakes: [Slab], counts: [Int], thickness: F64) -> (F64, Int) {
+  ranges = List.filled_by(cakes.size, at => serving_range(cakes[at], counts[at], thickness))
+  var smallest = F64.infinity(), largest = 0.0
+  for (low, high) in ranges {
+    smallest = min(smallest, low)
+    largest = max(largest, high)
+  }
+
+  worst = ranges.find_max_by(((low, high)) => high / low) else panic("there's a slab")
+  (largest / smallest, cakes[worst].tier)
+}
+
+// Returns the first slab whose wedges can't be served, and why.
+fn find_bad_wedges(cakes: [Slab], counts: [Int], thickness: F64) -> (Int, Refusal)? {
+  for at, slab in cakes {
+    if not slab.wedges { continue }
+    _ = cut_wedges(slab, counts[at], thickness) catch Refusal(reason) { return (at, reason) }
+  }
+
+  none
+}
+
+// Shares out the servings and lays out each slab. If a slab's share comes out too thin, or with a
+// parted wedge, the others take more, for as long as the tolerance allows.
 fn divide(order: Order, cakes: [Slab]) -> List<Division> {
   claim if succeeds { identical(result.map(division => division.slab), cakes) }
   claim if succeeds {
@@ -71,14 +124,25 @@ fn divide(order: Order, cakes: [Slab]) -> List<Division> {
 
   volumes = cakes.map(slab => slab.volume_of(slab.top))
   var limits: List<Int> = List.filled(cakes.size, order.guests)
-  var layouts = Map<(Int, Int), Layout>(), first_thin_tier: Int? = none
+  var layouts = Map<(Int, Int), Layout>(), first_fault: Refusal? = none
   while sharing.share(volumes, limits, order.guests) is some(counts) {
     invariant every key, known in layouts { known.servings.size == key.1 }
 
-    ratio = sharing.ratio(volumes, counts)
-    if not is_within_tolerance(ratio, order) {
-      if first_thin_tier is none { fail uneven(ratio) }
+    (ratio, least_even_tier) = spread(cakes, counts, thickness)
+    if not is_within_tolerance(sharing.ratio(volumes, counts), order) {
+      if first_fault is none { fail Refusal.uneven(tolerance_for(ratio)) }
       break
+    }
+
+    // Wedges are quick to judge, so that comes before any search.
+    if find_bad_wedges(cakes, counts, thickness) is some((at, fault)) {
+      first_fault = first_fault else fault
+      limits[at] = counts[at] - 1
+      continue
+    }
+
+    if not is_within_tolerance(ratio, order) {
+      fail Refusal.uneven_wedges(least_even_tier, tolerance_for(ratio))
     }
 
     var divisions = List<Division>()
@@ -88,6 +152,8 @@ fn divide(order: Order, cakes: [Slab]) -> List<Division> {
 
       found = if counts[at] > capacity(slab, order.min_thickness) {
         none
+      } else if slab.wedges {
+        wedges.cut(slab.top, counts[at])
       } else {
         layouts.get((at, counts[at])) else layout.find(slab.top, counts[at], thickness)
       }
@@ -96,7 +162,7 @@ fn divide(order: Order, cakes: [Slab]) -> List<Division> {
         divisions.push(Division { slab, layout: cut_up })
         layouts[(at, counts[at])] = cut_up
       } else {
-        first_thin_tier = first_thin_tier else slab.tier
+        first_fault = first_fault else Refusal.too_thin(slab.tier)
         limits[at] = counts[at] - 1
         break
       }
@@ -105,7 +171,7 @@ fn divide(order: Order, cakes: [Slab]) -> List<Division> {
     if divisions.size == cakes.size { return divisions }
   }
 
-  fail Refusal.too_thin(first_thin_tier else panic("only a thin slab lowers a limit"))
+  fail first_fault else panic("only a fault lowers a limit")
 }
 
 pub fn Guide.new(order: Order) -> Guide {

@@ -393,3 +393,69 @@ test "a tier that declines wedges is cut as if it hadn't said" with scenarios {
     expect (run_order(10, [with_wedges(tier, "false")]), saved_files()) == silent
   })
 }
+
+fn round_json(diameter: Int, height: Int) -> Text {
+  "\{\"outline\": \{\"shape\": \"round\", \"diameter\": {diameter}}, \"height\": {height}}"
+}
+
+test "the summary counts a tier's wedges, unless it has one serving" with scenarios {
+  (guests, diameter, height, first, second) = each(
+    (8, 15, 10, "8 servings", "8 wedges of about 221 ml"),
+    (7, 20, 8, "7 servings", "7 wedges of about 359 ml"),
+    (2, 12, 6, "2 servings", "2 wedges of about 339 ml"),
+    (1, 10, 5, "1 serving", "1 serving of about 393 ml"),
+  )
+  options = each("", " --language en")
+  with_tool(() => {
+    write_order("order.json", guests, [with_wedges(round_json(diameter, height))])
+    expect run_command("order.json out{options}") == CommandResult {
+      stdout: "{first}, within 0.0% of each other (tolerance 10%)\n  tier 1: {second}\n",
+    }
+  })
+}
+
+test "only the tier that asks for wedges has them" with scenarios {
+  with_tool(() => {
+    expect run_order(30, [with_wedges(round(15)), with_wedges(round(25), "false")]).stdout == """
+      30 servings, within 1.0% of each other (tolerance 10%)
+        tier 1: 8 wedges of about 221 ml
+        tier 2: 22 servings of about 223 ml
+
+      """
+    expect run_order(10, [with_wedges(heart_tier, "false")]).stdout == """
+      10 servings, within 0.0% of each other (tolerance 10%)
+        tier 1: 10 servings of about 203 ml
+
+      """
+  })
+}
+
+test "wedges are cut around a dowel in the middle, and printed" with scenarios {
+  tier = with_wedges(round(24, `{"x": 0, "y": 0, "diameter": 1.2}`))
+  with_tool(() => {
+    expect print_order("\{\"guests\": 12, \"tiers\": [{tier}]}", "--paper a4") == """
+      12 servings, within 0.0% of each other (tolerance 10%)
+        tier 1: 12 wedges of about 376 ml
+      3 sheets of A4: 2 for the template and 1 for the card
+
+      """
+  })
+}
+
+test "the baker is told why no wedges pass" with scenarios {
+  advice = "Try moving the supports, fewer guests, or that tier without wedges"
+  with_tool(() => {
+    expect run_order(21, [with_wedges(round(15))]) == refused(
+      "each one tried for tier 1 has a piece too thin to lift (under 2 cm). "
+        + "Try fewer guests, a wider and lower cake, or a smaller min_thickness. "
+        + "Without wedges, that tier may give more servings."
+    )
+    expect run_order(12, [with_wedges(round(24, `{"x": 1, "y": 0, "diameter": 1.2}`))])
+      == refused("a support's hole would leave a wedge of tier 1 in two pieces. {advice}.")
+    expect run_order(4, [with_wedges(round(24, `{"x": 5, "y": 5, "diameter": 4}`))]) == refused(
+      "the supports' holes leave the wedges of tier 1 too uneven for the tolerance. "
+        + "{advice}, or a tolerance_percent of 12.6."
+    )
+    expect read_file("out/template.svg") == none
+  })
+}

@@ -1,6 +1,6 @@
 // What the baker is told. Tiers and supports are numbered from 1, in the order's own order.
 import ./guide { Guide, Refusal }
-import ./order { NotRound, Order, Tolerance }
+import ./order { NotRound, Order, Tenths, Tolerance }
 import ./sheets { Printout }
 import ./slabs { MisplacedSupport }
 import ./tiling { Paper }
@@ -15,7 +15,8 @@ pub fn summary(guide: Guide, printout: Printout?) -> Text {
     count = guide.servings_in(tier)
     total = guide.tier(tier).sum(each => slabs.millilitres(each.slab.volume_of(each.slab.top)))
     each = (total / F64(count)).to_fixed(0)
-    text.add("  tier {tier + 1}: {count.with_noun("serving", "servings")} of about {each} ml\n")
+    plural = if guide.order.tiers[tier].wedges { "wedges" } else { "servings" }
+    text.add("  tier {tier + 1}: {count.with_noun("serving", plural)} of about {each} ml\n")
   }
 
   if printout is some(made) {
@@ -31,24 +32,35 @@ pub fn too_many_sheets(count: Int, limit: Int, paper: Paper) -> Text {
     + "Without --paper, it's saved whole for a print shop."
 }
 
+// A tolerance is only advised if an order may have it.
+fn or_tolerance(needed: Tenths) -> Text {
+  if Tolerance.of(needed) is none { return "" }
+  ", or a tolerance_percent of {needed.text().without_trailing_zeros()}"
+}
+
 pub fn refusal(reason: Refusal, order: Order) -> Text {
   thickness = order.min_thickness.text().without_trailing_zeros()
   advice = "Try fewer guests, a wider and lower cake, or a smaller min_thickness."
+  wedge_advice = "Try moving the supports, fewer guests, or that tier without wedges"
   match reason {
     :too_few_guests(slab_count) =>
       "each tier or digit needs a guest of its own, so this cake is for at least {slab_count}."
-    :uneven(needed) => {
-      remedy = if Tolerance.of(needed) is none {
-        ""
-      } else {
-        ", or a tolerance_percent of {needed.text().without_trailing_zeros()}"
-      }
-
-      "the tiers or digits can't share {order.guests} servings evenly enough. "
-        + "Try other sizes or another number of guests{remedy}."
-    }
+    :uneven(needed) => "the tiers or digits can't share {order.guests} servings evenly enough. "
+      + "Try other sizes or another number of guests{or_tolerance(needed)}."
     :too_small => "the cake has no room for {order.guests.with_noun("serving", "servings")} {thickness} cm thick. {advice}"
-    :too_thin(tier) => "each one tried for tier {tier + 1} has a piece too thin to lift (under {thickness} cm). {advice}"
+    :too_thin(
+      tier
+    ) => "each one tried for tier {tier + 1} has a piece too thin to lift (under {thickness} cm). {advice}"
+      + if order.tiers[tier].wedges {
+        " Without wedges, that tier may give more servings."
+      } else {
+        ""
+      }
+    :parted_wedge(tier) =>
+      "a support's hole would leave a wedge of tier {tier + 1} in two pieces. {wedge_advice}."
+    :uneven_wedges(tier, needed) =>
+      "the supports' holes leave the wedges of tier {tier + 1} too uneven for the tolerance. "
+        + "{wedge_advice}{or_tolerance(needed)}."
   }
 }
 

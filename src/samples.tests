@@ -1,6 +1,6 @@
 // Simple pieces and tiers, whose measurements can be worked out by hand.
 import ./geometry { Point, point }
-import ./order { Digits, Heart, Length, Numeral, Outline, Round, Tier }
+import ./order { Digits, Heart, Length, Numeral, Outline, Round, Support, Tier }
 import ./piece { Piece }
 
 pub fn ring(corners: [(Int, Int)]) -> List<Point> { corners.map(((x, y)) => point(F64(x), F64(y))) }
@@ -25,6 +25,10 @@ pub fn horseshoe() -> Piece {
 
 pub fn round_tier(diameter: Length, height: Length) -> Tier {
   Tier { outline: :round(Round { diameter }), height }
+}
+
+pub fn wedge_tier(diameter: Length, height: Length, take supports: List<Support> = []) -> Tier {
+  Tier { ..round_tier(diameter, height), supports, wedges: true }
 }
 
 pub fn numeral_tier(digits: Digits, length: Length) -> Tier {

@@ -10,7 +10,7 @@ import ./piece { Piece }
 pub type Volume = Int where 0 <= it <= 1_000_000_000_000_000_000
 
 // One cake that's cut by itself: a tier, or one digit of a tier. Tiers are counted from 0.
-pub data Slab { tier: Int, top: Piece, height: F64 }
+pub data Slab { tier: Int, top: Piece, height: F64, wedges: Bool = false }
 
 // A support that isn't wholly in the cake, or that overlaps another. Both are counted from 0.
 pub data MisplacedSupport { tier: Int, support: Int }
@@ -70,7 +70,12 @@ pub fn of(order: Order) -> List<Slab> {
       }
     }
 
-    slabs.append(cakes.map(top => Slab { tier: index, top, height: millimetres(tier.height) }))
+    slabs.append(cakes.map(top => Slab {
+      tier: index,
+      top,
+      height: millimetres(tier.height),
+      wedges: tier.wedges,
+    }))
   }
 
   slabs
