@@ -75,7 +75,8 @@
   cut in rows instead.
 - A hole that two cuts cross would leave a wedge in two pieces, unless it covers the middle. Other
   tiers then take more servings, as for a share that's too thin, or else the order is refused. A hole
-  that all but touches the middle or a cut, within about 1% of its radius, may count either way.
+  whose edge is at the middle covers it. One that all but touches the middle or a cut, within about 1%
+  of its radius, may count either way.
 - Each wedge is measured without its part of the holes. If that puts the servings outside the
   tolerance, no other sharing is tried. The baker is told which tier's wedges differ most, and the
   tolerance that the order needs.

@@ -120,3 +120,9 @@ test "uneven wedges are compared with the other tiers' servings too" {
   expect Guide(Order { ..order, tolerance_percent: 10 }) fails Refusal.uneven(25.1)
   expect counts(Order { ..order, tolerance_percent: 25.1 }) == [1, 4]
 }
+
+test "a dowel whose edge is at the very middle doesn't get wedges refused" {
+  guests = each(2, 7, 8, 12)
+  tier = wedge_tier(24, 10, [Support { x: 0.5, y: 0, diameter: 1 }])
+  expect counts(Order { guests, tiers: [tier] }) == [guests]
+}

@@ -1,6 +1,6 @@
 // The cake as the knife meets it: each tier on its own, with its supports pulled out.
 import math { pi }
-import ./geometry
+import ./geometry { Point }
 import ./order { Length, Order, Support, Tier, millimetres }
 import ./outlines
 import ./piece { Piece }
@@ -36,10 +36,22 @@ pub fn Slab.volume_of(self, part: Piece) -> Volume {
   Volume.of(picolitres) else panic("a part is no larger than the largest cake")
 }
 
+// A circle's straight edges cut inside it. If a hole only just reaches the middle of a tier, that
+// would leave specks of the wedges' tips on its far side. So it's turned to put a corner there.
+fn draw_hole(support: Support, leeway: F64, has_wedges: Bool) -> List<Point> {
+  (center, radius) = (support.center(), millimetres(support.diameter) / 2.0)
+  hole = geometry.circle(center, radius, leeway)
+  if not has_wedges or not center.length().is_near(radius, 0.02 * radius) { return hole }
+
+  (from, to) = ((hole[0] - center).normalize_or_zero(), center.scale(-1.0).normalize_or_zero())
+  turn = geometry.point(from.dot(to), from.cross(to))
+  hole.map(corner => center + (corner - center).rotate(turn))
+}
+
 // Makes the support's hole in the cake that it stands in. Returns false if there's no room for it.
-fn pull_out(support: Support, leeway: F64, edit cakes: [Piece]) -> Bool {
+fn pull_out(support: Support, leeway: F64, has_wedges: Bool, edit cakes: [Piece]) -> Bool {
   center = support.center()
-  hole = geometry.circle(center, millimetres(support.diameter) / 2.0, leeway)
+  hole = draw_hole(support, leeway, has_wedges)
   reach = (hole[0] - center).length()
   at = cakes.find_where(cake => cake.depth_at(center) > reach) else return false
   cakes[at].holes.push(hole)
@@ -65,7 +77,7 @@ pub fn of(order: Order) -> List<Slab> {
     leeway = leeway_for(tier, order)
     var cakes = outlines.cakes(tier.outline, leeway)
     for at, support in tier.supports {
-      if not pull_out(support, leeway, edit cakes) {
+      if not pull_out(support, leeway, tier.wedges, edit cakes) {
         fail MisplacedSupport { tier: index, support: at }
       }
     }

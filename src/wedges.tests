@@ -1,15 +1,11 @@
 import math { pi }
-import ./order { Hundredths, Length, Offset, Order, Support, Tier }
-import ./samples { round_tier }
+import ./order { Hundredths, Length, Offset, Order, Support }
+import ./samples { wedge_tier }
 import ./slabs { MisplacedSupport }
 
 // A 24 cm round with these supports pulled out.
 fn cake(supports: [(Offset, Offset, Length)]) -> Piece {
-  tier = Tier {
-    ..round_tier(24, 10),
-    supports: supports.map(((x, y, diameter)) => Support { x, y, diameter }),
-  }
-
+  tier = wedge_tier(24, 10, supports.map(((x, y, diameter)) => Support { x, y, diameter }))
   slabs.of(Order { guests: 12, tiers: [tier] })[0].top
 }
 
@@ -58,6 +54,12 @@ test "a hole that two cuts cross parts a wedge, unless it covers the middle" {
   expect cut(cake([(0.5, 0, 1.2)]), 12) is not none
 }
 
+test "a hole whose edge is at the very middle parts no wedge" {
+  (x, y) = each((5, 0), (0, 5), (-5, 0), (0, -5), (3, 4), (-4, 3))
+  top = cake([(Hundredths.units(10 * x), Hundredths.units(10 * y), 1)])
+  expect cut(top, each(2, 4, 8, 12)) is not none
+}
+
 // Places and sizes are in half centimetres, so that a hole often touches a cut or the middle.
 type Place = Int where -16 <= it <= 16
 type Width = Int where 1 <= it <= 12
@@ -90,7 +92,7 @@ fn check_wedges(holes: Holes, count: Count) {
     })
   } else {
     expect circles.any(((center, radius)) => {
-      center.length() > 0.99 * radius and cuts_through(center, 1.01 * radius, count) >= 2
+      center.length() > radius and cuts_through(center, 1.01 * radius, count) >= 2
     })
   }
 }
@@ -100,4 +102,14 @@ test "wedges are whole and lose nothing, or else two cuts cross a hole" (
   count: Count,
 ) {
   check_wedges(holes, count)
+}
+
+test "the same goes for each hole around the middle" {
+  for x in -3..=3 {
+    for y in -3..=3 {
+      for width in [1, 2, 4] {
+        for count in [2, 3, 4, 7, 8, 12] { check_wedges([(x, y, width)], count) }
+      }
+    }
+  }
 }
