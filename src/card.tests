@@ -1,6 +1,6 @@
 import ./order { Order, Support, Tier }
 import ./paper
-import ./samples { outline, round_tier }
+import ./samples { outline, round_tier, wedge_tier }
 
 test "each tier has an A6 panel, with the steps that it needs" {
   bottom = Tier { ..round_tier(30, 10), supports: [Support { x: 0, y: 0, diameter: 1 }] }
@@ -14,6 +14,16 @@ test "a cake for one or two has no order to follow" {
   for_one = Order { guests: 1, tiers: [round_tier(10, 5)] }
   expect draw(Guide(for_one), :pt).contains(">Sirva sem cortar.<")
   expect draw(Guide(Order { ..for_one, guests: 2 }), :en).contains(">Cut straight along the line.<")
+}
+
+test "only a panel of wedges says to cut from the middle outward, and not for one serving" {
+  guide = Guide(Order { guests: 25, tiers: [wedge_tier(15, 10), round_tier(30, 10)] })
+  expect draw(guide, :en).contains(">Cut in order, 1 to 5, from the middle outward.<")
+  expect draw(guide, :en).contains(">Cut in order, 1 to 19, stopping where each line ends.<")
+  expect draw(guide, :pt).contains(">Corte na ordem, de 1 a 5, do centro para fora.<")
+
+  for_one = draw(Guide(Order { guests: 1, tiers: [wedge_tier(10, 5)] }), :en)
+  expect for_one.contains(">Serve it uncut.<") and not for_one.contains("middle outward")
 }
 
 test "a crowded card is printed larger" {

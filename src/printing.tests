@@ -4,7 +4,7 @@ import ./card
 import ./guide { Guide }
 import ./order { Order, Support, Tier }
 import ./paper { PrintedTier, Spot, Stroke }
-import ./samples { numeral_tier, outline, round_tier }
+import ./samples { numeral_tier, outline, round_tier, wedge_tier }
 import ./sheets
 import ./taping { PrintedSheet, Taped, is_inside, is_same, minus, plus }
 import ./template
@@ -262,6 +262,12 @@ test "each digit has its own sheets, numbers and supports, turned or not" {
   }
 
   guide = Guide(Order { guests: 20, tiers: [tier] })
+  for stock in Paper.all { check(guide, stock) }
+}
+
+test "the sheets show a tier's wedges, with the seams through their middle" {
+  tiers = [wedge_tier(15, 10), wedge_tier(30, 10, [Support { x: 0, y: 0, diameter: 1.2 }])]
+  guide = Guide(Order { guests: 35, tiers })
   for stock in Paper.all { check(guide, stock) }
 }
 

@@ -1,10 +1,11 @@
 // Follows printed guides as a customer would, and checks the rules in NOTES.md on what that gives.
+import math { tau }
 import ./breaks
 import ./card
 import ./guide { Guide }
 import ./order { Length, Offset, Order, Support, Tier }
 import ./paper { Disc, Page, PrintedTier, Stroke }
-import ./samples { Shape, outline }
+import ./samples { Shape, outline, round_tier, wedge_tier }
 import ./template
 
 // The page's numbers are rounded to a thousandth of a millimetre, which moves a ratio by less.
@@ -85,6 +86,36 @@ fn check_order(tier: PrintedTier) {
   for at, cut in tier.cuts {
     made = tier.outline + tier.cuts[..at]
     expect [cut.from, cut.to].all(end => made.any(stroke => stroke.gap(end) < 0.01))
+  }
+}
+
+// There's a cut for each wedge, from the middle to the edge. They're evenly spaced, from the top of
+// the page and clockwise, and every guest gets an equal stretch of the outer edge.
+fn check_wedges(tier: PrintedTier) {
+  count = tier.tints.size
+  expect tier.cuts.size == if count == 1 { 0 } else { count }
+
+  box = paper.span(tier.outline)
+  (middle, radius) = (box.at(0.5), (box.to.0 - box.from.0) / 2.0)
+  outer = tier.outline.filter(side => paper.distance(side.from, middle) > radius - 0.002)
+  for at, cut in tier.cuts {
+    angle = tau * F64(at) / F64(count)
+    ray = Stroke {
+      from: middle,
+      to: (middle.0 + 2.0 * radius * angle.sin(), middle.1 - 2.0 * radius * angle.cos()),
+    }
+
+    expect paper.distance(cut.from, middle) < 0.01 and ray.gap(cut.to) < 0.01
+    expect outer.any(side => side.gap(cut.to) < 0.01)
+  }
+
+  share = tau * radius / F64(count)
+  for tint in tier.tints {
+    iced = tint.edges().filter(edge => {
+      outer.any(side => side.gap(edge.from) + side.gap(edge.to) < 0.01)
+    })
+
+    expect iced.sum(edge => edge.length()).is_near(share, 0.01 * share)
   }
 }
 
@@ -172,13 +203,15 @@ fn check_card(large: PrintedTier, small: PrintedTier) {
 }
 
 // The words above each picture on the card count what the picture shows.
-fn check_words(card_svg: Str, panels: [PrintedTier]) {
+fn check_words(order: Order, card_svg: Str, panels: [PrintedTier]) {
   words = card_svg.split_text(`class="tier"`).list()
   for at, panel in panels {
     if panel.cuts.size > 1 { expect words[at].contains("de 1 a {panel.cuts.size},") }
     if panels.size > 1 { expect words[at].contains(": {panel.tints.size} fatia") }
     expect words[at].contains(">{panels.sum(each => each.tints.size)} fatia")
     expect words[at].contains("Retire os suportes") == not panel.crosses.is_empty()
+    expect words[at].contains("do centro para fora")
+      == (order.tiers[at].wedges and panel.tints.size > 1)
   }
 }
 
@@ -190,10 +223,10 @@ pub fn check(order: Order) {
   expect paper.page(template_svg).zoom == 1.0
   check_page(paper.page(template_svg), tiers)
   check_page(paper.page(card_svg), panels)
-  check_words(card_svg, panels)
+  check_words(order, card_svg, panels)
   check_servings(order, tiers)
   for at, tier in tiers {
-    check_order(tier)
+    if order.tiers[at].wedges { check_wedges(tier) } else { check_order(tier) }
     check_numbers(tier)
     check_numbers(panels[at])
     check_full_size(order.tiers[at], tier)
@@ -273,4 +306,29 @@ test "an unlucky first cut doesn't get a roomy cake refused" {
   set_time_limit(120s)
   eight = Tier { outline: outline(8, 40, none), height: 7 }
   check(Order { guests: 62, tiers: [eight] })
+}
+
+test "wedges give what their guide promises" {
+  check(Order {
+    guests: each(1, 2, 3, 7, 8, 20),
+    tiers: [wedge_tier(15, 10)],
+    tolerance_percent: 0.1,
+  })
+}
+
+test "wedges keep their promises around a dowel, a pillar, and holes that cuts cross or touch" {
+  places: List<(Offset, Offset, Length)> = each(
+    [(0, 0, 1.2)],
+    [(0, 0, 12)],
+    [(0.5, 0, 1)],
+    [(0.5, 9, 1), (-0.5, -9, 1)],
+    [(6, 6, 1.2), (-6, 6, 1.2), (6, -6, 1.2), (-6, -6, 1.2)],
+  )
+  supports = places.map(((x, y, diameter)) => Support { x, y, diameter })
+  check(Order { guests: each(3, 8, 12), tiers: [wedge_tier(28, 10, supports)] })
+}
+
+test "tiers of wedges and of rows share one guide" {
+  tiers = [wedge_tier(8, 5), wedge_tier(15, 10), round_tier(25, 10)]
+  check(Order { guests: 30, tiers, tolerance_percent: 15 })
 }

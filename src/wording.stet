@@ -125,7 +125,12 @@ pub fn Language.steps(self, guide: Guide, tier: Int) -> List<Text> {
     )
   )
   steps.push(
-    if cut_count == 1 {
+    if guide.order.tiers[tier].wedges {
+      @pick(
+        "Corte na ordem, de 1 a {cut_count}, do centro para fora.",
+        "Cut in order, 1 to {cut_count}, from the middle outward.",
+      )
+    } else if cut_count == 1 {
       @pick("Corte reto, de ponta a ponta da linha.", "Cut straight along the line.")
     } else {
       @pick(
