@@ -1,6 +1,7 @@
 // Draws one tier with its numbered cuts. The template, the card and the sheets all use this, so
 // they can't disagree. A page is measured in millimetres, and its y points down.
 import markup
+import math { pi }
 import ./badges { Badge }
 import ./fairness { Division }
 import ./geometry { Bounds, Point, Segment, point }
@@ -37,7 +38,12 @@ pub fn extent(guide: Guide, tier: Int) -> Point {
 // Returns the largest radius, on the cake, at which the tier's badges stay out of each other's way.
 pub fn room_for_badges(guide: Guide, tier: Int) -> F64 {
   areas = guide.tier(tier).flat_map(each => each.layout.servings.map(serving => serving.area()))
-  0.24 * (areas.min_by(area => area) else panic("every tier is served")).sqrt()
+  room = 0.24 * (areas.min_by(area => area) else panic("every tier is served")).sqrt()
+  if not guide.order.tiers[tier].wedges { return room }
+
+  // Slim wedges have room for a badge only near the edge, where their cuts are furthest apart.
+  widest_gap = pi * extent(guide, tier).x / F64(areas.size)
+  min(room, 0.6 * widest_gap)
 }
 
 fn View.place(self, spot: Point) -> Point { @center + spot.times(point(@scale, -@scale)) }

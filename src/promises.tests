@@ -332,3 +332,17 @@ test "tiers of wedges and of rows share one guide" {
   tiers = [wedge_tier(8, 5), wedge_tier(15, 10), round_tier(25, 10)]
   check(Order { guests: 30, tiers, tolerance_percent: 15 })
 }
+
+test "the numbers of many slim wedges each sit on their own cut" {
+  guests = each(40, 70, 100, 101, 150, 300)
+  guide = Guide(Order { guests, tiers: [wedge_tier(each(20, 100), 10)], min_thickness: 0.1 })
+  for svg in [template.draw(guide, :pt), card.draw(guide, :pt)] {
+    [tier] = paper.read(svg) else panic("there's one tier")
+    check_wedges(tier)
+    check_numbers(tier)
+    expect tier.labels.all(label => label.marks == label.disc.center)
+    expect tier.labels[0].disc.radius * paper.page(svg).zoom >= 1.0
+  }
+
+  expect (paper.page(card.draw(guide, :pt)).zoom > 1.0) == (guests > 101)
+}
