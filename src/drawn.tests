@@ -2,7 +2,7 @@
 // reason that holds up when it's worked out again here.
 import math { pi }
 import ./guide { Guide, Refusal }
-import ./order { Hundredths, Order, Outline, Support, Tier, Tolerance }
+import ./order { Hundredths, Order, Outline, Support, Tenths, Tier, Tolerance }
 import ./printing
 import ./promises { in_millimetres }
 import ./samples { Shape, outline }
@@ -74,6 +74,29 @@ fn is_roomy(order: Order, tier: Tier, serving_volume: F64) -> Bool {
     and has_room_for_supports(Order { ..order, tiers: [Tier { ..tier, supports: padded }] })
 }
 
+// Whether a circle of the least thickness fits, with some to spare, in each wedge of a tier that
+// has no supports.
+fn has_roomy_wedges(order: Order, tier: Tier, serving_volume: F64) -> Bool {
+  :round(round) = tier.outline else panic("only a round tier has wedges")
+  radius = in_millimetres(round.diameter) / 2.0
+  half_angle = serving_volume / in_millimetres(tier.height) / (radius * radius)
+  sine = min(half_angle, pi / 2.0).sin()
+  tier.supports.is_empty()
+    and 2.0 * radius * sine / (1.0 + sine) > in_millimetres(order.min_thickness) + 0.2
+}
+
+fn has_pierced_wedges(tier: Tier) -> Bool { tier.wedges and not tier.supports.is_empty() }
+
+// The baker takes the advice. If that gives a guide, its servings do need that much tolerance.
+fn check_advice(order: Order, needed: Tenths) {
+  expect needed > order.tolerance_percent
+  tolerance_percent = Tolerance.of(needed) else return
+  relaxed = Order { ..order, tolerance_percent }
+  check(relaxed)
+  (smallest, largest) = Guide(relaxed).volume_range() catch Refusal(_) { return }
+  expect F64(largest) / F64(smallest) * (1.0 + 2.0 * spare) > 1.0 + F64(needed.units - 1) / 1000.0
+}
+
 fn check_refusal(order: Order, reason: Refusal) {
   cakes = slabs.of(order)
   volumes = cakes.map(slab => slab.top.area() * slab.height)
@@ -85,20 +108,26 @@ fn check_refusal(order: Order, reason: Refusal) {
       expect F64(order.guests) > cakes.sum(slab => (slab.top.area() / circle).floor())
     }
     :uneven(needed) => {
-      expect needed > order.tolerance_percent
-      expect needed.units == least_tolerance(volumes, order.guests)
-
-      // The baker takes the advice.
-      if Tolerance.of(needed) is some(tolerance_percent) {
-        check(Order { ..order, tolerance_percent })
-      }
+      // Holes in wedges may call for more than the sharing does.
+      least = least_tolerance(volumes, order.guests)
+      expect needed.units == least
+        or (needed.units > least and order.tiers.any(tier => has_pierced_wedges(tier)))
+      check_advice(order, needed)
     }
     :too_thin(tier) => {
       spread = F64(least_tolerance(volumes, order.guests)) / 1000.0
       smallest_serving = volumes.sum() / F64(order.guests) / (1.0 + spread)
-      expect not is_roomy(order, order.tiers[tier], smallest_serving)
+      if order.tiers[tier].wedges {
+        expect not has_roomy_wedges(order, order.tiers[tier], smallest_serving)
+      } else {
+        expect not is_roomy(order, order.tiers[tier], smallest_serving)
+      }
     }
-    :parted_wedge(_) | :uneven_wedges(_, _) => panic("no drawn order asks for wedges")
+    :parted_wedge(tier) => expect has_pierced_wedges(order.tiers[tier])
+    :uneven_wedges(tier, needed) => {
+      expect has_pierced_wedges(order.tiers[tier])
+      check_advice(order, needed)
+    }
   }
 }
 
@@ -161,6 +190,29 @@ test "a cake of several tiers gets a fair guide, or a fair refusal" (
   set_time_limit(120s)
   tiers =
     [top.tier(guests, min_thickness)] + others.map(sketch => sketch.tier(guests, min_thickness))
+  check(Order { guests, tiers, tolerance_percent, min_thickness })
+}
+
+// Makes the sketch round, whatever its shape.
+fn Sketch.wedge_tier(self, guests: Party, min_thickness: Thickness) -> Tier {
+  Tier { ..Sketch { ..self, shape: 11 }.tier(guests, min_thickness), wedges: true }
+}
+
+test "a cake with wedges gets a fair guide, or a fair refusal" (
+  top: Sketch,
+  below: (Sketch, Bool)?,
+  guests: Party,
+  tolerance_percent: Tolerance,
+  min_thickness: Thickness,
+) {
+  set_time_limit(120s)
+  var tiers: List<Tier> = [top.wedge_tier(guests, min_thickness)]
+  match below {
+    some((sketch, true)) => tiers.push(sketch.wedge_tier(guests, min_thickness))
+    some((sketch, false)) => tiers.push(sketch.tier(guests, min_thickness))
+    none => {}
+  }
+
   check(Order { guests, tiers, tolerance_percent, min_thickness })
 }
 
