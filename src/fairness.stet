@@ -1,9 +1,11 @@
 // The promises that a guide makes. They're checked on the servings that come out of the cuts, so
 // nothing here depends on how those were found.
+import ./geometry { hair }
 import ./knife
 import ./layout { Layout }
 import ./lifting
 import ./order { Order, Tolerance, millimetres }
+import ./piece { Piece }
 import ./slabs { MisplacedSupport, Slab, Volume }
 import ./wedges
 
@@ -53,6 +55,21 @@ pub fn Division.is_cut_as_shown(self) -> Bool {
   }
 }
 
+// Whether one of the serving's sides runs along the slab's outer edge. A corner isn't enough.
+pub fn has_outer_edge(serving: Piece, slab: Slab) -> Bool {
+  geometry.edges(serving.outer).any(side => {
+    side.length() > hair and geometry.distance_to_ring(slab.top.outer, side.middle()) < hair
+  })
+}
+
+// Whether there's a cut from the middle for each of several servings, and each has some outer edge.
+pub fn Division.is_in_wedges(self) -> Bool {
+  count = @layout.servings.size
+  @layout.cuts.size == (if count == 1 { 0 } else { count })
+    and @layout.cuts.all(cut => cut.segment.from == wedges.middle)
+    and @layout.servings.all(serving => has_outer_edge(serving, @slab))
+}
+
 pub fn serves_everyone(order: Order, divisions: [Division]) -> Bool {
   volumes = serving_volumes(divisions)
   volumes.size == order.guests
@@ -63,5 +80,6 @@ pub fn serves_everyone(order: Order, divisions: [Division]) -> Bool {
 pub fn is_fair(order: Order, divisions: [Division]) -> Bool {
   is_cake_ordered(order, divisions)
     and divisions.all(division => division.is_cut_as_shown())
+    and divisions.all(division => not division.slab.wedges or division.is_in_wedges())
     and serves_everyone(order, divisions)
 }

@@ -110,3 +110,14 @@ test "a tier of wedges isn't fair in rows, or with its cuts changed" {
   forged = Division { ..division, layout }
   expect serves_everyone(order, [forged]) and not is_fair(order, [forged])
 }
+
+test "rows aren't wedges, and a middle piece has no outer edge" {
+  order = Order { guests: 8, tiers: [round_tier(15, 10)] }
+  [rows] = Guide(order).divisions else panic("there's one slab")
+  expect rows.layout.servings.count(serving => not has_outer_edge(serving, rows.slab)) == 1
+  expect not rows.is_in_wedges()
+  expect Guide(Order { ..order, tiers: [wedge_tier(15, 10)] }).divisions[0].is_in_wedges()
+
+  corner = Piece { outer: ring([(0, 0), (30, 10), (10, 30)]) }
+  expect not has_outer_edge(corner, strips(50, [50]).slab)
+}

@@ -33,6 +33,17 @@ pub type Guide { pub readonly order: Order, pub readonly divisions: List<Divisio
     }
   }
 
+  // In a tier that was ordered in wedges, every cut starts at the middle, and no guest is left
+  // without some of the outer edge.
+  claim every division in @divisions {
+    if @order.tiers[division.slab.tier].wedges {
+      (every cut in division.layout.cuts { cut.segment.from == wedges.middle })
+        and every serving in division.layout.servings {
+          fairness.has_outer_edge(serving, division.slab)
+        }
+    }
+  }
+
 pub type Refusal =
   | too_few_guests(slab_count: Int)
   | uneven(needed_percent: Tenths)  // with the tolerance that would allow the closest sharing

@@ -58,10 +58,13 @@ fn pull_out(support: Support, leeway: F64, has_wedges: Bool, edit cakes: [Piece]
   true
 }
 
-// Whether each slab is as high as its tier, and each tier has one slab, or one for each digit.
+// Whether each slab is as high as its tier and has wedges just if that does, and each tier has one
+// slab, or one for each digit.
 pub spec fn match_tiers(slabs: [Slab], tiers: [Tier]) -> Bool {
   (every slab in slabs {
-    0 <= slab.tier < tiers.size and identical(slab.height, millimetres(tiers[slab.tier].height))
+    0 <= slab.tier < tiers.size
+      and identical(slab.height, millimetres(tiers[slab.tier].height))
+      and slab.wedges == tiers[slab.tier].wedges
   })
     and every index, tier in tiers {
       slabs.count(slab => slab.tier == index) == outlines.cake_count(tier.outline)

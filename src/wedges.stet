@@ -70,6 +70,9 @@ fn between(first: Spoke, next: Spoke, top: Piece, hub: Int?) -> Piece? {
 // It's none if a hole would leave a wedge in two pieces.
 pub fn cut(top: Piece, count: Int) -> Layout? {
   require count >= 1
+  claim if result is some(found) {
+    found.servings.size == count and found.cuts.size == if count == 1 { 0 } else { count }
+  }
 
   if count == 1 { return Layout { cuts: [], servings: [top] } }
 
