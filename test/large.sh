@@ -15,3 +15,14 @@ ORDER
 # Each of the four cakes takes one cut fewer than it has servings.
 test "$(grep -c 'class="cut"' out/template.svg)" = 1996
 test "$(grep -c 'class="cut"' out/card.svg)" = 1996
+
+# A tier of wedges takes as many cuts as it has servings.
+cat > order.json <<'ORDER'
+{"guests": 2000, "min_thickness": 1, "tiers": [
+  {"outline": {"shape": "round", "diameter": 1000}, "height": 8, "wedges": true,
+   "supports": [{"x": 0, "y": 0, "diameter": 20}]}
+]}
+ORDER
+"$PROGRAM" order.json out | grep -q 'tier 1: 2,000 wedges'
+test "$(grep -c 'class="cut"' out/template.svg)" = 2000
+test "$(grep -c 'class="cut"' out/card.svg)" = 2000
