@@ -24,6 +24,15 @@ row and column. Trim along the dotted blue lines, lay each sheet on its neighbor
 diamonds match, and tape them. The card comes last, to be cut out. A template may take up to 100
 sheets. A guide that's saved without `--paper` removes the folder's old sheets.
 
+A round tier with `"wedges": true` is cut in wedges of equal angle, from the middle outward, so that
+every guest gets some of the outer edge. Its line in the summary says so:
+
+      tier 1: 8 wedges of about 221 ml
+
+Wedges have to be as even and as easy to lift as any serving, and they can't move to avoid a support.
+So a tier takes fewer guests in wedges than in rows (20 for a 15 cm cake), and a support away from
+the middle can get it refused.
+
 It exits with 1 if no layout passes, and says why and what to try. It exits with 2 for a mistake in
 the order or the options, or a template of too many sheets, and with 3 if the guide can't be saved or
 its summary can't be printed.
@@ -51,9 +60,10 @@ Lengths are in centimetres, from 0.1 to 1000, with up to two decimal places.
 | Field | Meaning |
 |-|-|
 | `guests` | How many servings the whole cake gives. |
-| `tiers` | From the top down. Each has an `outline`, a `height` and any `supports`. |
+| `tiers` | From the top down. Each has an `outline`, a `height` and any `supports`, and may ask for `wedges`. |
 | `outline` | The `shape` is `round` with a `diameter`, `heart` with a `length`, or `numeral` with `digits` and a `length`. A length runs from top to bottom of the shape, seen from above. A heart or each digit may also be given a `width`. |
 | `supports` | Dowels or pillars through this tier, each with a `diameter`, at `x` right of and `y` above the middle of the tier. |
+| `wedges` | `true` to cut this tier in wedges, which only a round one can be. It's `false` if left out. |
 | `tolerance_percent` | How much larger one serving may be than another, from 0.1 to 100, with one decimal place. It's 10 if left out. |
 | `min_thickness` | The thinnest serving that can be lifted. It's 2 if left out. |
 | `title` | Printed at the top of the guide. It may be left out. |
@@ -63,6 +73,7 @@ Lengths are in centimetres, from 0.1 to 1000, with up to two decimal places.
 - A guide has one serving for each guest, and none over.
 - A guide has every tier that was ordered, at the height ordered, with one cake for the tier or one
   for each of its digits. That each has the right outline and holes is only tested.
+- An order that's read asks for wedges only on round tiers.
 - Sharing gives at least one serving from each tier or digit.
 - The test of tolerance passes exactly when no measured volume exceeds another by more than the
   tolerance. Measuring the volumes is only tested.
@@ -80,6 +91,8 @@ None of these proofs covers what's drawn, and none says that an order is ever ac
 - Making the guide's cuts again, in order, gives exactly its servings.
 - The servings are within the tolerance, and those of each tier or digit add up to it.
 - Each serving is one connected piece, and thick enough to lift.
+- In a tier that was ordered in wedges, every cut starts at the middle, and every serving has a
+  stretch of the outer edge. The wedges' angles and order are only tested.
 
 The check uses the same code as the search to draw an outline, make a cut and judge thickness, so it
 wouldn't see a mistake in those. The tests below are there for that.
@@ -89,6 +102,9 @@ read the SVG files back with models that call none of the program.
 - The printed cuts can be made in their order, and give as many pieces as there are guests. Those
   are found by flooding a grid, and measured against the tolerance to within 0.02%, with a round
   cake and each support taken as a true circle.
+- A tier's printed wedges have one cut each, evenly spaced from the top and clockwise, and equal
+  stretches of the outer edge. A hole gets them refused as parted only if two cuts cross it.
+- The examples, which ask for no wedges, give byte for byte the guides that they gave before wedges.
 - Each printed serving has a core, and no neck or thread. The model of necks looks only where two
   edges come closest, so a long tapering tail is judged by the program alone.
 - Each number sits on its own cut or points at it, clear of other cuts, numbers and supports.
@@ -99,10 +115,12 @@ read the SVG files back with models that call none of the program.
 - Chromium prints the wedding's sheets one to a page, on each paper. No other browser was tried.
 - A title stays inside the card's border, going by the widths of one font.
 - A refusal for too few guests, too many, or uneven shares is right, and the tolerance that it
-  advises is the least that shares the servings.
+  advises is the least that shares the servings, or more if holes make wedges uneven.
 - A roomy cake isn't refused as too thin. With no supports and the usual thickness, that's servings
   of 12 cm² from a cake of 16 cm or more. test/ordinary.sh has tighter cakes that must be cut too.
-- The sharing is the most even one, servings are compact, and the same order gives the same guide.
+  Wedges with no supports aren't refused as too thin if a circle of the least thickness fits in each
+  with 0.2 mm to spare.
+- The sharing is the most even one, servings other than wedges are compact, and the same order gives the same guide.
 
 The search for a layout isn't exhaustive, so it may refuse a cake that could have been cut. That's
 likeliest when there are supports and the servings are small, even with an ordinary dowel, since it
