@@ -30,8 +30,8 @@ every guest gets some of the outer edge. Its line in the summary says so:
       tier 1: 8 wedges of about 221 ml
 
 Wedges have to be as even and as easy to lift as any serving, and they can't move to avoid a support.
-So a tier takes fewer guests in wedges than in rows (20 for a 15 cm cake), and a support away from
-the middle can get it refused.
+So a 15 cm cake gives at most 20 wedges, though it gives more servings in rows, and a support away
+from the middle can get a tier refused.
 
 It exits with 1 if no layout passes, and says why and what to try. It exits with 2 for a mistake in
 the order or the options, or a template of too many sheets, and with 3 if the guide can't be saved or

@@ -48,14 +48,11 @@ pub fn refusal(reason: Refusal, order: Order) -> Text {
     :uneven(needed) => "the tiers or digits can't share {order.guests} servings evenly enough. "
       + "Try other sizes or another number of guests{or_tolerance(needed)}."
     :too_small => "the cake has no room for {order.guests.with_noun("serving", "servings")} {thickness} cm thick. {advice}"
-    :too_thin(
-      tier
-    ) => "each one tried for tier {tier + 1} has a piece too thin to lift (under {thickness} cm). {advice}"
-      + if order.tiers[tier].wedges {
-        " Without wedges, that tier may give more servings."
-      } else {
-        ""
-      }
+    :too_thin(tier) => {
+      hint = " Without wedges, that tier may give more servings."
+      "each one tried for tier {tier + 1} has a piece too thin to lift (under {thickness} cm). "
+        + "{advice}{if order.tiers[tier].wedges { hint } else { "" }}"
+    }
     :parted_wedge(tier) =>
       "a support's hole would leave a wedge of tier {tier + 1} in two pieces. {wedge_advice}."
     :uneven_wedges(tier, needed) =>
