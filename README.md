@@ -73,26 +73,29 @@ Lengths are in centimetres, from 0.1 to 1000, with up to two decimal places.
 - A guide has one serving for each guest, and none over.
 - A guide has every tier that was ordered, at the height ordered, with one cake for the tier or one
   for each of its digits. That each has the right outline and holes is only tested.
-- An order that's read asks for wedges only on round tiers.
-- Sharing gives at least one serving from each tier or digit.
-- The test of tolerance passes exactly when no measured volume exceeds another by more than the
-  tolerance. Measuring the volumes is only tested.
+- Each tier or digit gets a share of at least one serving.
+- An order for a heart or a numeral in wedges is refused.
+- Servings count as even exactly when no measured volume exceeds another by more than the tolerance.
+  Measuring the volumes is only tested.
 - No file is saved or removed unless a guide was made.
-- Saving a guide writes no file until its step that removes the old sheets has succeeded. That it
-  removes the right file, and that new sheets come last, is only tested.
-- The rows and columns chosen for a drawing of a given size cover it with 5 mm to spare, no other
-  choice takes fewer sheets, and it's turned only if that saves one. Measuring a cake, and drawing it
-  on those sheets, are only tested.
+- No file is saved until the step that removes the old sheets has succeeded. That it removes the
+  right file, and that new sheets come last, is only tested.
+- A cake of a given width and length gets enough rows and columns of sheets to cover it with 5 mm to
+  spare, and the fewest that do, upright or turned. It's turned only if that saves a sheet. Measuring
+  the cake is only tested.
 
-None of these proofs covers what's drawn, and none says that an order is ever accepted.
+These proofs don't cover reading the order's numbers from its file, or what's drawn and printed.
+None says that an order is ever accepted.
 
-**Checked on every run,** on the finished pieces. It's proved that no guide is made without this.
+**Checked on every run,** on the finished pieces. It's proved that no guide is made unless it passes.
 - The cakes that were cut are the ones that the order gives, in order, with their supports' holes.
-- Making the guide's cuts again, in order, gives exactly its servings.
 - The servings are within the tolerance, and those of each tier or digit add up to it.
-- Each serving is one connected piece, and thick enough to lift.
-- In a tier that was ordered in wedges, every cut starts at the middle, and every serving has a
-  stretch of the outer edge. The wedges' angles and order are only tested.
+- Each serving is one connected piece, and thick enough to lift: a circle of `min_thickness` fits in
+  it, and it has no narrower neck. It may still taper to a long thin point.
+- In a tier without wedges, making the guide's cuts again, in order, gives exactly its servings.
+- In a tier of wedges, every cut starts at the middle, and every serving has a stretch of the outer
+  edge. That the cuts reach the edge and give those servings, at equal angles and in clockwise
+  order, is only tested.
 
 The check uses the same code as the search to draw an outline, make a cut and judge thickness, so it
 wouldn't see a mistake in those. The tests below are there for that.
