@@ -1,5 +1,56 @@
 # Reviews
 
+## 2027-01-07, of 4570d2e
+**Two bugs were found.** Neither gives a wrong guide or loses a file. Lengths are in centimetres.
+
+### Bugs
+1. **Some roomy numerals are refused as too thin.**
+
+       {"guests": 24, "tiers": [{"height": 6,
+         "outline": {"shape": "numeral", "digits": "3", "length": 22, "width": 26}}]}
+
+   This should get a guide. README.md says that a cake of 16 cm or more, with no supports and the
+   usual thickness, isn't refused as too thin for servings of 12 cm², and these are 13.7 cm². A layout
+   exists, since the same order is cut if it adds the stricter `"min_thickness": 2.5`.
+
+   The program exits with 1: "each one tried for tier 1 has a piece too thin to lift (under 2 cm)". It
+   advises fewer guests or a smaller `min_thickness`, though 25 to 28 guests pass. Two more cakes that
+   the README's rule covers are refused in the same words:
+   - A 1 that's 16 to 16.2 long, for 4 guests, at 25 cm² each. It's cut for 3, and for 5 to 11. At 16.2
+     there's a layout: take the guide for `"min_thickness": 1.98`, and move cut 3 to the middle of the
+     stem. Each half of the stem is then 2.025 wide, and the servings are within 2.4%.
+   - A 3 that's 24 long and 16 wide, for 18 guests, at 12.2 cm² each. It's cut for 17, and for 19 to 22.
+2. **A folder whose path ends in `/.` can't be saved to.** `cakecut examples/heart.json out/.` should
+   save the guide in out, as it does for `out/./`, and as `.` saves it in the current folder. It exits
+   with 3, even if out exists, and says `the guide wasn't saved: "(an invalid path, such as one with a
+   name that's empty, . or .., or contains a slash)": the path or the operation is invalid`.
+
+### What was tried
+The last review looked mostly at wedges, so this one looked at cakes without them. The random orders
+and the times are of a release build, and the bugs were seen again in tmp/main.
+- 10,400 orders against the README's rule on roomy cakes, with every shape, and 4,000 of them with a
+  width. They include each digit from 16 to 26 long, by halves, for every count that the rule covers.
+- 359 bakery orders of up to five tiers and 400 guests, with rings of dowels, and 3,000 odd ones, with
+  stretched shapes, huge supports and extreme heights and tolerances. None crashed.
+- 4,500 of those guides were read back by a separate program, for the count, the volumes, necks, cuts
+  that end on an edge or an earlier cut, and where the numbers lie. Those with sheets were checked for
+  every cut, and for each number whole on some sheet. Only two odd orders showed anything: a number on
+  the card's border beside a 14 cm support, and rounding on a 1.5 cm cake.
+- Taking a refusal's advice on tolerance, in 60 orders. It gave a guide in 51, and the rest were then
+  refused as too thin.
+- Orders with a byte-order mark, in Latin-1, or with fields in the wrong place. Odd names for the order
+  and the folder, options before and between them, and saves that fail partway at a limit on file size.
+
+### For the owner to decide
+1. **Nearly a tenth of a serving may hang by 4 mm of cake.** In an 18 cm 3 for 11, the serving to the
+   right of cut 5 has 8.9% of itself on a neck of 3.9 mm. NOTES.md allows up to 10% on a neck of 2 mm.
+   If that bit breaks off, the guest loses nearly the whole tolerance. It happens with roomy servings
+   too, as these are 12 cm².
+2. **The tolerance is never used to make a serving thick enough.** A cake's servings are always made
+   equal, so the 1 in bug 1 is refused even at 100%, where a difference of 2.4% would do.
+3. **A looser tolerance can make a refusal much slower.** A crowded cake of three tiers for 74 was
+   refused in 3 s at 10%, and in 30 s at 30%. One for 347 took 71 s at 25%. Nothing is printed meanwhile.
+
 ## 2027-01-07, of b3ec653
 **No bug was found.**
 
