@@ -1,11 +1,5 @@
 # Notes
 
-## Open questions about the spec
-- **May wedges differ in angle, to make up for the supports' holes?** The ticket says that they're
-  equal, so an order is refused if its holes put the wedges outside the tolerance (rule 3).
-- **May a support's hole part a wedge from its tip, if that's only a crumb?** It may not (rules 1
-  and 2). So a 1.2 cm dowel that's 1 cm from the middle gets 12 wedges refused.
-
 ## Rules that must always hold
 1. Making the cuts on the guide gives exactly the number of servings ordered, with no cake left over.
 2. Each serving is one connected piece.
@@ -70,6 +64,7 @@
   before the sheets are counted.
 - The tier's share is cut in wedges of equal angle, with one cut for each, from the middle to the edge.
   Cut 1 points to the top of the drawing, and the rest follow clockwise. One serving isn't cut.
+  The angles stay equal even where the supports' holes make the wedges uneven.
 - A cut is drawn from the very middle, even if a support's hole is there.
 - A wedge has to be thick enough to lift, as any serving does. A tier whose wedges don't pass is never
   cut in rows instead.
@@ -77,6 +72,8 @@
   tiers then take more servings, as for a share that's too thin, or else the order is refused. A hole
   whose edge is at the middle covers it. One that all but touches the middle or a cut, within about 1%
   of its radius, may count either way.
+- A hole may not part a wedge from even a crumb. So a 1.2 cm dowel that's 1 cm from the middle gets
+  12 wedges refused.
 - Each wedge is measured without its part of the holes. If that puts the servings outside the
   tolerance, no other sharing is tried. The baker is told which tier's wedges differ most, and the
   tolerance that the order needs.
