@@ -459,3 +459,36 @@ test "the baker is told why no wedges pass" with scenarios {
     expect read_file("out/template.svg") == none
   })
 }
+
+fn dowel(x: F64, y: F64, diameter: F64) -> Text {
+  "\{\"x\": {x}, \"y\": {y}, \"diameter\": {diameter}}"
+}
+
+fn thinned_by_holes(tier: Int) -> CommandResult {
+  refused(
+    "the supports' holes leave a wedge of tier {tier} too thin to lift (under 2 cm). "
+      + "Try moving the supports, fewer guests, or that tier without wedges."
+  )
+}
+
+test "the baker is told when it's the supports that make wedges too thin" with scenarios {
+  four = [(5.0, 0.0), (-5.0, 0.0), (0.0, 5.0), (0.0, -5.0)].map(((x, y)) => dowel(x, y, 1.0))
+  three = [(0.0, 7.1), (6.1, -3.5), (-6.1, -3.5)].map(((x, y)) => dowel(x, y, 1.2))
+  with_tool(() => {
+    expect run_order(12, [with_wedges(round(25, four.join(", ")))]) == thinned_by_holes(1)
+    expect run_order(30, [with_wedges(round(15)), with_wedges(round(25, three.join(", ")))])
+      == thinned_by_holes(2)
+
+    // This pillar leaves too little cake for 30 servings of any shape.
+    expect run_order(30, [with_wedges(round(25, dowel(0.0, 0.0, 23.0)))]) == thinned_by_holes(1)
+  })
+}
+
+test "the supports aren't blamed for wedges that are too thin without them" with scenarios {
+  guests = each(24, 500)
+  with_tool(() => {
+    bare = run_order(guests, [with_wedges(round(15))])
+    expect bare.exit_code == 1 and bare.stderr.contains("a wider and lower cake")
+    expect run_order(guests, [with_wedges(round(15, dowel(0.0, 0.0, 0.6)))]) == bare
+  })
+}
