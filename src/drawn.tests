@@ -5,6 +5,7 @@ import ./guide { Guide, Refusal }
 import ./order { Hundredths, Order, Outline, Support, Tenths, Tier, Tolerance }
 import ./printing
 import ./promises { in_millimetres }
+import ./report
 import ./samples { Shape, outline }
 import ./slabs { MisplacedSupport }
 import ./tiling { Paper }
@@ -74,15 +75,14 @@ fn is_roomy(order: Order, tier: Tier, serving_volume: F64) -> Bool {
     and has_room_for_supports(Order { ..order, tiers: [Tier { ..tier, supports: padded }] })
 }
 
-// Whether a circle of the least thickness fits, with some to spare, in each wedge of a tier that
-// has no supports.
+// Whether a circle of the least thickness fits, with some to spare, in each wedge of a tier once
+// its holes are filled.
 fn has_roomy_wedges(order: Order, tier: Tier, serving_volume: F64) -> Bool {
   :round(round) = tier.outline else panic("only a round tier has wedges")
   radius = in_millimetres(round.diameter) / 2.0
   half_angle = serving_volume / in_millimetres(tier.height) / (radius * radius)
   sine = min(half_angle, pi / 2.0).sin()
-  tier.supports.is_empty()
-    and 2.0 * radius * sine / (1.0 + sine) > in_millimetres(order.min_thickness) + 0.2
+  2.0 * radius * sine / (1.0 + sine) > in_millimetres(order.min_thickness) + 0.2
 }
 
 fn has_pierced_wedges(tier: Tier) -> Bool { tier.wedges and not tier.supports.is_empty() }
@@ -214,6 +214,34 @@ test "a cake with wedges gets a fair guide, or a fair refusal" (
   }
 
   check(Order { guests, tiers, tolerance_percent, min_thickness })
+}
+
+fn gets_guide(order: Order) -> Bool {
+  _ = Guide(order) catch Refusal(_) { return false }
+  true
+}
+
+// The baker reads the refusal, and then tries the same cake without its supports.
+fn check_blame(order: Order) {
+  _ = Guide(order) catch Refusal(reason) {
+    message = report.refusal(reason, order)
+    if message.contains("too thin") or message.contains("no room") {
+      bare = Order { ..order, tiers: order.tiers.map(tier => Tier { ..tier, supports: [] }) }
+      expect message.contains("supports") == gets_guide(bare)
+    }
+
+    return
+  }
+}
+
+test "thin wedges are blamed on the supports just if they'd pass without them" (
+  sketch: Sketch,
+  min_thickness: Thickness,
+) {
+  set_time_limit(120s)
+  for guests in 1..=48 {
+    check_blame(Order { guests, tiers: [sketch.wedge_tier(guests, min_thickness)], min_thickness })
+  }
 }
 
 test "a guide's sheets are its template and its card, on any paper" (
