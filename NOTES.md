@@ -12,6 +12,7 @@
 8. The paper never changes the cuts or the servings.
 9. However a run ends, sheets are never left beside another order's template or card.
 10. In a tier of wedges, every cut points at the middle, and every guest gets some of the outer edge.
+11. A refusal of wedges as too thin blames the supports exactly when those wedges would pass without them.
 
 ## Other rules
 - The guest count is for the whole cake, with one serving for each guest.
@@ -68,6 +69,8 @@
 - A cut is drawn from the very middle, even if a support's hole is there.
 - A wedge has to be thick enough to lift, as any serving does. A tier whose wedges don't pass is never
   cut in rows instead.
+- To see whether supports are to blame for thin wedges, the tier is tried without any, in the same
+  number of wedges. That goes too for a pillar so wide that the cake has no room for its guests.
 - A hole that two cuts cross would leave a wedge in two pieces, unless it covers the middle. Other
   tiers then take more servings, as for a share that's too thin, or else the order is refused. A hole
   whose edge is at the middle covers it. One that all but touches the middle or a cut, within about 1%

@@ -30,8 +30,12 @@ every guest gets some of the outer edge. Its line in the summary says so:
       tier 1: 8 wedges of about 221 ml
 
 Wedges have to be as even and as easy to lift as any serving, and they can't move to avoid a support.
-So a 15 cm cake gives at most 20 wedges, though it gives more servings in rows, and a support away
-from the middle can get a tier refused.
+So a 15 cm cake gives at most 20 wedges, though it gives more servings in rows.
+
+**A ring of dowels usually allows only about 8 to 15 wedges,** from a cake of 20 to 30 cm that would
+give 28 to 43 without it. A dowel's hole leaves a weak neck in a slim wedge. A 25 cm round gives 36
+wedges, and with four 1 cm dowels that are 5 cm from its middle, it gives 10. The refusal says when
+the supports are the cause. Then move them, serve fewer guests, or cut that tier without wedges.
 
 It exits with 1 if no layout passes, and says why and what to try. It exits with 2 for a mistake in
 the order or the options, or a template of too many sheets, and with 3 if the guide can't be saved or
@@ -123,6 +127,8 @@ read the SVG files back with models that call none of the program.
   of 12 cm² from a cake of 16 cm or more. test/ordinary.sh has tighter cakes that must be cut too.
   Wedges with no supports aren't refused as too thin if a circle of the least thickness fits in each
   with 0.2 mm to spare.
+- A refusal of wedges as too thin blames the supports exactly when the tier gives those wedges
+  without them.
 - The sharing is the most even one, servings other than wedges are compact, and the same order gives the same guide.
 
 The search for a layout isn't exhaustive, so it may refuse a cake that could have been cut. That's

@@ -123,7 +123,7 @@ fn check_refusal(order: Order, reason: Refusal) {
         expect not is_roomy(order, order.tiers[tier], smallest_serving)
       }
     }
-    :parted_wedge(tier) => expect has_pierced_wedges(order.tiers[tier])
+    :thinned_wedges(tier) | :parted_wedge(tier) => expect has_pierced_wedges(order.tiers[tier])
     :uneven_wedges(tier, needed) => {
       expect has_pierced_wedges(order.tiers[tier])
       check_advice(order, needed)

@@ -3,7 +3,7 @@ import ./fairness { Division }
 import ./geometry
 import ./layout { Layout }
 import ./lifting
-import ./order { Length, Order, Tenths, millimetres }
+import ./order { Length, Order, Tenths, Tier, millimetres }
 import ./portions
 import ./sharing
 import ./slabs { Slab, Volume }
@@ -49,6 +49,7 @@ pub type Refusal =
   | uneven(needed_percent: Tenths)  // with the tolerance that would allow the closest sharing
   | too_small  // the servings are too thin however they're cut
   | too_thin(tier: Int)  // no layout was found for this tier's share
+  | thinned_wedges(tier: Int)  // they'd be thick enough without the supports' holes
   | parted_wedge(tier: Int)  // a support's hole would leave a wedge in two pieces
   | uneven_wedges(tier: Int, needed_percent: Tenths)  // the holes take too much from some of them
 
@@ -59,6 +60,10 @@ const placement_error = 10.0 * portions.precision
 // No slab has more servings than this, since each has to hold a circle of the least thickness.
 fn capacity(slab: Slab, thickness: Length) -> Int {
   (slab.top.area() / slabs.circle_area(thickness)).to_int() else panic("a cake is finite")
+}
+
+fn has_room(order: Order, cakes: [Slab]) -> Bool {
+  order.guests <= cakes.sum(slab => capacity(slab, order.min_thickness))
 }
 
 fn is_within_tolerance(ratio: F64, order: Order) -> Bool {
@@ -109,14 +114,41 @@ fn spread(cakes: [Slab], counts: [Int], thickness: F64) -> (F64, Int) {
   (largest / smallest, cakes[worst].tier)
 }
 
+fn wedge_fault(slab: Slab, count: Int, thickness: F64) -> Refusal? {
+  _ = cut_wedges(slab, count, thickness) catch Refusal(reason) { return reason }
+  none
+}
+
+// Returns the slabs as they'd be if no tier of wedges had supports.
+fn with_whole_wedges(order: Order) -> List<Slab> {
+  tiers = order.tiers.map(tier => if tier.wedges { Tier { ..tier, supports: [] } } else { tier })
+  slabs.of(Order { ..order, tiers })
+}
+
 // Returns the first slab whose wedges can't be served, and why.
-fn find_bad_wedges(cakes: [Slab], counts: [Int], thickness: F64) -> (Int, Refusal)? {
+fn find_bad_wedges(order: Order, cakes: [Slab], counts: [Int]) -> (Int, Refusal)? {
+  thickness = millimetres(order.min_thickness)
   for at, slab in cakes {
     if not slab.wedges { continue }
-    _ = cut_wedges(slab, counts[at], thickness) catch Refusal(reason) { return (at, reason) }
+    fault = wedge_fault(slab, counts[at], thickness) else continue
+    are_holes_to_blame = fault is :too_thin(_)
+      and wedge_fault(with_whole_wedges(order)[at], counts[at], thickness) is none
+    return (at, if are_holes_to_blame { :thinned_wedges(slab.tier) } else { fault })
   }
 
   none
+}
+
+// A cake that has no room for its guests is too small, unless wide supports took its wedges' room.
+fn why_no_room(order: Order, cakes: [Slab], volumes: [Volume]) -> Refusal {
+  if has_room(order, with_whole_wedges(order))
+      and sharing.share(volumes, List.filled(cakes.size, order.guests), order.guests)
+        is some(counts)
+      and find_bad_wedges(order, cakes, counts) is some((_, :thinned_wedges(tier))) {
+    return :thinned_wedges(tier)
+  }
+
+  :too_small
 }
 
 // Shares out the servings and lays out each slab. If a slab's share comes out too thin, or with a
@@ -128,12 +160,10 @@ fn divide(order: Order, cakes: [Slab]) -> List<Division> {
   }
 
   thickness = millimetres(order.min_thickness)
-  if order.guests < cakes.size { fail Refusal.too_few_guests(cakes.size) }
-  if order.guests > cakes.sum(slab => capacity(slab, order.min_thickness)) {
-    fail Refusal.too_small
-  }
-
   volumes = cakes.map(slab => slab.volume_of(slab.top))
+  if order.guests < cakes.size { fail Refusal.too_few_guests(cakes.size) }
+  if not has_room(order, cakes) { fail why_no_room(order, cakes, volumes) }
+
   var limits: List<Int> = List.filled(cakes.size, order.guests)
   var layouts = Map<(Int, Int), Layout>(), first_fault: Refusal? = none
   while sharing.share(volumes, limits, order.guests) is some(counts) {
@@ -146,7 +176,7 @@ fn divide(order: Order, cakes: [Slab]) -> List<Division> {
     }
 
     // Wedges are quick to judge, so that comes before any search.
-    if find_bad_wedges(cakes, counts, thickness) is some((at, fault)) {
+    if find_bad_wedges(order, cakes, counts) is some((at, fault)) {
       first_fault = first_fault else fault
       limits[at] = counts[at] - 1
       continue

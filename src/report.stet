@@ -53,6 +53,9 @@ pub fn refusal(reason: Refusal, order: Order) -> Text {
       "each one tried for tier {tier + 1} has a piece too thin to lift (under {thickness} cm). "
         + "{advice}{if order.tiers[tier].wedges { hint } else { "" }}"
     }
+    :thinned_wedges(tier) =>
+      "the supports' holes leave a wedge of tier {tier + 1} too thin to lift "
+        + "(under {thickness} cm). {wedge_advice}."
     :parted_wedge(tier) =>
       "a support's hole would leave a wedge of tier {tier + 1} in two pieces. {wedge_advice}."
     :uneven_wedges(tier, needed) =>
