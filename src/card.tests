@@ -1,6 +1,7 @@
 import ./order { Order, Support, Tier }
 import ./paper
 import ./samples { outline, round_tier, wedge_tier }
+import ./sight
 
 test "each tier has an A6 panel, with the steps that it needs" {
   bottom = Tier { ..round_tier(30, 10), supports: [Support { x: 0, y: 0, diameter: 1 }] }
@@ -77,4 +78,11 @@ test "any title is printed inside the card's border" (runs: Runs) {
   (_, some(rest)) = card.cut_text(`font-size="`) else panic("the title comes first")
   size = rest.cut('"').0.to_float() else panic("a size is a number")
   expect width * size < 97.0
+}
+
+test "a middle dowel's cross can be seen where the wedges' cuts meet" {
+  tier = wedge_tier(30, 10, [Support { x: 0, y: 0, diameter: 0.6 }])
+  [[cross]] = sight.crosses(draw(Guide(Order { guests: 24, tiers: [tier] }), :pt))
+    else panic("there's one support")
+  expect cross.is_clear and cross.width >= 3.0
 }
