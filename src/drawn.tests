@@ -259,3 +259,23 @@ test "a guide's sheets are its template and its card, on any paper" (
   order = Order { guests, tiers, tolerance_percent: 100, min_thickness }
   printing.check(Guide(order), stock) catch Refusal(reason) { check_refusal(order, reason) }
 }
+
+type Wedges = Int where 1 <= it <= 150
+type Hub = Hundredths where 0.1 <= it <= 8
+
+// The widest tolerance and the least thickness leave the fewest orders with no guide to look at.
+test "each support among wedges can be seen, on the template, the card and the sheets" (
+  sketch: Sketch,
+  hub: Hub,
+  guests: Wedges,
+  stock: Paper,
+) {
+  set_time_limit(120s)
+  var tier = sketch.wedge_tier(1, 0.5)
+  tier.supports.retain(each => each.center().length() > in_millimetres(hub + each.diameter))
+  tier.supports.push(Support { x: 0, y: 0, diameter: hub })
+  order = Order { guests, tiers: [tier], tolerance_percent: 100, min_thickness: 0.1 }
+  guide = Guide(order) catch Refusal(_) { return }
+  promises.check_marks(guide)
+  printing.check(guide, stock)
+}

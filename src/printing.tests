@@ -6,6 +6,7 @@ import ./order { Order, Support, Tier }
 import ./paper { PrintedTier, Spot, Stroke }
 import ./samples { numeral_tier, outline, round_tier, wedge_tier }
 import ./sheets
+import ./sight
 import ./taping { PrintedSheet, Taped, is_inside, is_same, minus, plus }
 import ./template
 import ./tiling { Paper }
@@ -205,6 +206,15 @@ fn check_card(card_svg: Str, printed: [PrintedSheet], stock: Paper) {
   expect used == printed.size
 }
 
+// Every cross on the sheets can be seen, whether it's on a cake or on the card.
+fn check_crosses(html: Str) {
+  for drawing in html.split_text(`class="drawing"`).list()[1..] {
+    (_, some(rest)) = drawing.cut_text("scale(") else panic("a drawing has a scale")
+    zoom = rest.cut(')').0.to_float() else panic("a scale is a number")
+    expect sight.crosses(drawing)[0].all(cross => cross.is_visible(zoom))
+  }
+}
+
 fn printed_sheets(guide: Guide, stock: Paper) -> List<PrintedSheet> {
   taping.read(sheets.draw(guide, :en, stock).html)
 }
@@ -241,6 +251,7 @@ pub fn check(guide: Guide, stock: Paper) {
   expect used == printout.template_sheets and used == stock.template_sheets(guide.order)
   expect used + printout.card_sheets == printed.size
   check_card(card.draw(guide, :en), printed[used..], stock)
+  if guide.order.tiers.all(tier => tier.wedges) { check_crosses(printout.html) }
 }
 
 const wedding_json: [u8] = embed "../examples/wedding.json"

@@ -6,6 +6,7 @@ import ./guide { Guide }
 import ./order { Length, Offset, Order, Support, Tier }
 import ./paper { Disc, Page, PrintedTier, Stroke }
 import ./samples { Shape, outline, round_tier, wedge_tier }
+import ./sight
 import ./template
 
 // The page's numbers are rounded to a thousandth of a millimetre, which moves a ratio by less.
@@ -173,6 +174,22 @@ fn check_supports(tier: Tier, printed: PrintedTier) {
   }
 }
 
+// The customer can see each support's cross among the wedges, and its ground hides no number.
+fn check_crosses(order: Order, svg: Str) {
+  (tiers, grounds) = (paper.read(svg), sight.grounds(svg))
+  for at, crosses in sight.crosses(svg) {
+    for label in tiers[at].labels {
+      Disc { center, radius } = label.disc
+      expect grounds[at].all(each => paper.distance(each.center, center) > each.radius + radius)
+    }
+
+    expect crosses.size == order.tiers[at].supports.size
+    if order.tiers[at].wedges {
+      expect crosses.all(cross => cross.is_visible(paper.page(svg).zoom))
+    }
+  }
+}
+
 // No tier runs off the page or into another, and nor does a number.
 fn check_page(page: Page, tiers: [PrintedTier]) {
   var boxes = List<Stroke>()
@@ -215,6 +232,14 @@ fn check_words(order: Order, card_svg: Str, panels: [PrintedTier]) {
   }
 }
 
+// Checks just the crosses and the numbers, which mustn't hide each other.
+pub fn check_marks(guide: Guide) {
+  for svg in [template.draw(guide, :pt), card.draw(guide, :pt)] {
+    check_crosses(guide.order, svg)
+    for tier in paper.read(svg) { check_numbers(tier) }
+  }
+}
+
 pub fn check(order: Order) {
   guide = Guide(order)
   (template_svg, card_svg) = (template.draw(guide, :pt), card.draw(guide, :pt))
@@ -225,6 +250,8 @@ pub fn check(order: Order) {
   check_page(paper.page(card_svg), panels)
   check_words(order, card_svg, panels)
   check_servings(order, tiers)
+  check_crosses(order, template_svg)
+  check_crosses(order, card_svg)
   for at, tier in tiers {
     if order.tiers[at].wedges { check_wedges(tier) } else { check_order(tier) }
     check_numbers(tier)
@@ -345,4 +372,34 @@ test "the numbers of many slim wedges each sit on their own cut" {
   }
 
   expect (paper.page(card.draw(guide, :pt)).zoom > 1.0) == (guests > 101)
+}
+
+test "a cross can be seen on a tiny cake, on a card that has grown, and in a row of dowels" {
+  set_time_limit(120s)
+  row: List<(Offset, Offset, Length)> = [
+    (0, 0, 0.1),
+    (0, 4, 1),
+    (0, 8, 1),
+    (0, 12, 1),
+    (0, 13.2, 1),
+  ]
+  (guests, diameter, places): (Int, Length, List<(Offset, Offset, Length)>) = each(
+    (1, 1, [(0, 0, 0.1)]),
+    (3, 0.6, [(0, 0, 0.1)]),
+    (300, 20, [(0, 0, 0.1)]),
+    (300, 100, [(0, 0, 60), (0, 45, 0.1)]),
+    (2, 30, row),
+    (24, 30, row),
+  )
+  supports = places.map(((x, y, width)) => Support { x, y, diameter: width })
+  order = Order { guests, tiers: [wedge_tier(diameter, 10, supports)], min_thickness: 0.1 }
+  for svg in [template.draw(Guide(order), :pt), card.draw(Guide(order), :pt)] {
+    check_crosses(order, svg)
+  }
+}
+
+test "a number that a dowel crowds off a slim wedge's cut stays close to it" {
+  supports: List<Support> = [Support { x: 0, y: 3.42, diameter: 0.5 }]
+  tiers = [wedge_tier(11.04, 3, supports)]
+  check_marks(Guide(Order { guests: 61, tiers, tolerance_percent: 100, min_thickness: 0.1 }))
 }

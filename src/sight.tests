@@ -36,9 +36,7 @@ fn coats(tier_svg: Str) -> List<Coat> {
     if line.starts_with("<circle") {
       center = (paper.attribute(line, "cx"), paper.attribute(line, "cy"))
       radius = paper.attribute(line, "r")
-      rim = if line.contains("stroke=") { width / 2.0 } else { 0.0 }
-      all.push(Coat { shape: :disc(Disc { center, radius: radius + rim }), paint: :dark })
-      all.push(Coat { shape: :disc(Disc { center, radius: radius - rim }), paint: fill_of(line) })
+      all.push(Coat { shape: :disc(Disc { center, radius }), paint: fill_of(line) })
     } else if line.starts_with("<path") {
       edges = paper.parts(line).flat_map(part => paper.joining(part))
       all.push(
@@ -54,6 +52,10 @@ fn coats(tier_svg: Str) -> List<Coat> {
   }
 
   all
+}
+
+fn tiers(svg: Str) -> List<List<Coat>> {
+  svg.split_text(`class="tier"`).list()[1..].map(tier_svg => coats(tier_svg))
 }
 
 // The paper is white.
@@ -78,13 +80,20 @@ fn look_at(arms: [Stroke], all: [Coat]) -> Cross {
 
 // Returns the crosses of each tier that's drawn on the page.
 pub fn crosses(svg: Str) -> List<List<Cross>> {
-  svg.split_text(`class="tier"`).list()[1..].map(tier_svg => {
-    all = coats(tier_svg)
-    all.filter_map(coat => {
-      if coat is Coat { shape: :lines(arms, _), paint: :cross } { look_at(arms, all) } else { none }
-    })
-  })
+  tiers(svg).map(all => all.filter_map(coat => {
+    if coat is Coat { shape: :lines(arms, _), paint: :cross } { look_at(arms, all) } else { none }
+  }))
 }
+
+// Returns the light discs of each tier that's drawn on the page.
+pub fn grounds(svg: Str) -> List<List<Disc>> {
+  tiers(svg).map(all => all.filter_map(coat => {
+    if coat is Coat { shape: :disc(disc), paint: :light } { disc } else { none }
+  }))
+}
+
+// Whether the cross can be seen, when each of the page's units prints as `zoom` millimetres.
+pub fn Cross.is_visible(self, zoom: F64) -> Bool { @is_clear and @width * zoom >= 3.0 }
 
 fn is_seen_under(shapes: Str) -> Bool {
   svg = """
