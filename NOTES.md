@@ -13,6 +13,7 @@
 9. However a run ends, sheets are never left beside another order's template or card.
 10. In a tier of wedges, every cut points at the middle, and every guest gets some of the outer edge.
 11. A refusal of wedges as too thin blames the supports exactly when those wedges would pass without them.
+12. A customer can see every support's × among the wedges.
 
 ## Other rules
 - The guest count is for the whole cake, with one serving for each guest.
@@ -53,7 +54,7 @@
 - Cuts are numbered from 1 in each tier. The same order always gives the same guide.
 - A cut's number sits on the cut, clear of the other cuts and numbers and of the middle of each
   support. If the cut is too short or too crowded for that, the number stands beside it and points
-  at its middle.
+  at its middle, or among wedges, at its outer end.
 - The card grows beyond A6 if its numbers would be too small to read, as with more than about 140
   servings or 100 wedges in a round tier, or with many digits. All of its panels grow together.
 - An unknown field in an order is refused.
@@ -67,6 +68,9 @@
   Cut 1 points to the top of the drawing, and the rest follow clockwise. One serving isn't cut.
   The angles stay equal even where the supports' holes make the wedges uneven.
 - A cut is drawn from the very middle, even if a support's hole is there.
+- Each support's × is at least 3 mm across as it's printed, and stands on a white disc that hides the
+  cuts beneath it. The disc is the size of the hole, but no smaller than a number or than the × needs,
+  and otherwise no more than twice as wide as a number. The numbers keep off it.
 - A wedge has to be thick enough to lift, as any serving does. A tier whose wedges don't pass is never
   cut in rows instead.
 - To see whether supports are to blame for thin wedges, the tier is tried without any, in the same

@@ -115,6 +115,8 @@ read the SVG files back with models that call none of the program.
 - Each printed serving has a core, and no neck or thread. The model of necks looks only where two
   edges come closest, so a long tapering tail is judged by the program alone.
 - Each number sits on its own cut or points at it, clear of other cuts, numbers and supports.
+- Among wedges, each support's × is at least 3 mm across, with only a light ground between its arms,
+  on the template, the card and the sheets.
 - The template is full size, with the supports where they were ordered, and the card shows the same.
 - Taped by their marks, each cake's sheets are its template, with each number whole on some sheet,
   and the card's sheets are the card. The paper changes neither of those files.

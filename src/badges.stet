@@ -5,6 +5,9 @@ import ./piece { Piece }
 // A round badge. One that's beside its cut, and not on it, has a pointer whose tip is on the cut.
 pub data Badge { center: Point, tip: Point? = none }
 
+// What a badge mustn't cover: another badge, or some of a support's mark.
+pub data Disc { center: Point, radius: F64 }
+
 // Places along a cut to try, on each side of its middle.
 const steps = 9
 
@@ -12,25 +15,27 @@ const steps = 9
 const padding = 0.05
 
 // What a badge has to keep off: the cuts, the supports, and the badges so far with their pointers.
-data Crowd { lines: List<Segment>, centers: List<Point>, radius: F64 }
+data Crowd { lines: List<Segment>, discs: List<Disc>, radius: F64 }
+
+fn Disc.distance_to(self, spot: Point) -> F64 { (@center - spot).length() - @radius }
 
 // Returns the radius of the largest badge that would fit here, up to twice the real one.
 fn Crowd.room_at(self, spot: Point) -> F64 {
   var room = 2.0 * @radius
   for line in @lines { room = min(room, line.distance_to(spot)) }
-  for center in @centers { room = min(room, (center - spot).length() - @radius) }
+  for disc in @discs { room = min(room, disc.distance_to(spot)) }
   room
 }
 
 fn Crowd.is_clear_at(self, spot: Point) -> Bool { @room_at(spot) >= (1.0 + padding) * @radius }
 
-// Returns the part of the crowd that matters to a badge within this distance of the cut's middle.
+// Returns the part of the crowd that matters to a badge within this distance of a spot on the cut.
 // The cut itself is left out.
-fn Crowd.around(self, cut: Segment, distance: F64) -> Crowd {
-  (middle, reach) = (cut.middle(), distance + 4.0 * @radius)
+fn Crowd.around(self, cut: Segment, spot: Point, distance: F64) -> Crowd {
+  reach = distance + 4.0 * @radius
   Crowd {
-    lines: @lines.filter(line => line.distance_to(middle) < reach and line != cut),
-    centers: @centers.filter(center => (center - middle).length() < reach),
+    lines: @lines.filter(line => line.distance_to(spot) < reach and line != cut),
+    discs: @discs.filter(disc => disc.distance_to(spot) < reach),
     radius: @radius,
   }
 }
@@ -38,7 +43,7 @@ fn Crowd.around(self, cut: Segment, distance: F64) -> Crowd {
 // It's none if the badge would hide the whole cut, or if the cut has no clear spot.
 fn on_cut(cut: Segment, top: Piece, crowd: Crowd) -> Badge? {
   if cut.length() < 2.0 * (1.0 + padding) * crowd.radius { return none }
-  near = crowd.around(cut, cut.length() / 2.0)
+  near = crowd.around(cut, cut.middle(), cut.length() / 2.0)
   spots =
     List.filled_by(2 * steps + 1, at => cut.from.mix(cut.to, F64(at + 1) / F64(2 * steps + 2)))
 
@@ -59,13 +64,12 @@ fn circles(center: Point, radius: F64, count: Int) -> List<Point> {
 // Finds the nearest clear spot whose pointer crosses the fewest other cuts. If there's no clear
 // spot it looks further, which ends since there's room beyond the cake. If it has to stay within
 // bounds that have no clear spot at all, the badge goes on the cut, crowded as that is.
-fn beside_cut(cut: Segment, crowd: Crowd, allowed: Bounds? = none) -> Badge {
-  tip = cut.middle()
+fn beside_cut(cut: Segment, tip: Point, crowd: Crowd, allowed: Bounds? = none) -> Badge {
   var circle_count = 5
   loop {
     spots = circles(tip, crowd.radius, circle_count)
     reach = (spots[spots.size - 1] - tip).length()
-    near = crowd.around(cut, reach)
+    near = crowd.around(cut, tip, reach)
     best = spots
       .filter(spot => allowed.map(bounds => bounds.holds(spot)) else true)
       .filter(spot => near.is_clear_at(spot) and cut.distance_to(spot) > 1.5 * crowd.radius)
@@ -76,23 +80,30 @@ fn beside_cut(cut: Segment, crowd: Crowd, allowed: Bounds? = none) -> Badge {
   }
 }
 
-fn Crowd.of(cuts: [Segment], supports: [Point], radius: F64) -> Crowd {
-  dots = supports.map(center => Segment { from: center, to: center })
-  Crowd { lines: cuts + dots, centers: [], radius }
+fn Crowd.of(cuts: [Segment], supports: [Disc], radius: F64) -> Crowd {
+  Crowd { lines: cuts, discs: supports, radius }
 }
 
 fn Crowd.add(edit self, badge: Badge) {
   if badge.tip is some(tip) { @lines.push(Segment { from: badge.center, to: tip }) }
-  @centers.push(badge.center)
+  @discs.push(Disc { center: badge.center, radius: @radius })
 }
 
-// Returns a badge of this radius for each of a tier's cuts, in order.
-pub fn place(tops: [Piece], cuts: [Segment], supports: [Point], radius: F64) -> List<Badge> {
+// Returns a badge of this radius for each of a tier's cuts, in order. Slim wedges have no room
+// beside a cut but beyond the cake's edge, so a pointer goes to the end of a wedge's cut.
+pub fn place(
+  tops: [Piece],
+  cuts: [Segment],
+  supports: [Disc],
+  radius: F64,
+  are_wedges: Bool = false,
+) -> List<Badge> {
   var badges = List<Badge>(), crowd = Crowd.of(cuts, supports, radius)
   for cut in cuts {
     top = tops.min_by(top => geometry.distance_to_ring(top.outer, cut.middle()))
       else panic("a tier has a slab")
-    badge = on_cut(cut, top, crowd) else beside_cut(cut, crowd)
+    tip = if are_wedges { cut.to } else { cut.middle() }
+    badge = on_cut(cut, top, crowd) else beside_cut(cut, tip, crowd)
     crowd.add(badge)
     badges.push(badge)
   }
@@ -105,7 +116,7 @@ pub fn bring_onto(
   paper: Bounds,
   take placed: List<Badge>,
   cuts: [Segment],
-  supports: [Point],
+  supports: [Disc],
   radius: F64,
 ) -> List<Badge> {
   require placed.size == cuts.size
@@ -118,7 +129,7 @@ pub fn bring_onto(
 
   for at, edit badge in placed {
     if allowed.holds(badge.center) { continue }
-    badge = beside_cut(cuts[at], crowd, allowed)
+    badge = beside_cut(cuts[at], badge.tip else cuts[at].middle(), crowd, allowed)
     crowd.add(badge)
   }
 

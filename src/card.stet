@@ -18,8 +18,8 @@ const largest_badge = 2.3
 
 pub const panel_extent = point(panel_width, panel_height)
 
-// The frame is the panel's border and its words.
-pub data Panel { center: Point, frame: Html, diagram: Diagram, badge_radius: F64 }
+// The frame is the panel's border and its words. `zoom` is the least that its own numbers need.
+pub data Panel { center: Point, frame: Html, diagram: Diagram, zoom: F64 }
 
 // Every panel is printed `zoom` times as large as A6.
 pub data Card { panels: List<Panel>, zoom: F64 }
@@ -62,19 +62,20 @@ fn panel(guide: Guide, tier: Int, language: Language) -> Panel {
   extent = diagram.extent(guide, tier)
   scale = min(text_width / extent.x, (bottom - top) / extent.y)
   badge_radius = min(largest_badge, scale * diagram.room_for_badges(guide, tier))
-  view = View { center: point(column.center, (top + bottom) / 2.0), scale, badge_radius }
+  zoom = max(1.0, smallest_badge / badge_radius)
+  view = View { center: point(column.center, (top + bottom) / 2.0), scale, badge_radius, zoom }
   Panel {
     center: point(column.center, panel_height / 2.0),
     frame: "{parts}",
     diagram: diagram.of_tier(guide, tier, view),
-    badge_radius,
+    zoom,
   }
 }
 
 pub fn Card.new(guide: Guide, language: Language) -> Card {
   panels = List.filled_by(guide.order.tiers.size, tier => panel(guide, tier, language))
   var zoom = 1.0
-  for each in panels { zoom = max(zoom, smallest_badge / each.badge_radius) }
+  for each in panels { zoom = max(zoom, each.zoom) }
   Card { panels, zoom }
 }
 

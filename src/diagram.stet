@@ -2,29 +2,37 @@
 // they can't disagree. A page is measured in millimetres, and its y points down.
 import markup
 import math { pi }
-import ./badges { Badge }
+import ./badges { Badge, Disc }
 import ./fairness { Division }
 import ./geometry { Bounds, Point, Segment, point }
 import ./guide { Guide }
-import ./order { Support, millimetres }
+import ./order { Support, Tier, millimetres }
 import ./piece { Piece }
 
 pub const ink = "#4a2c22"
 pub const accent = "#b3265a"
 const tints: List<Text> = ["#fde3e7", "#fff1cf", "#e3f2df", "#fce5d2", "#e9e4f6"]
 
-// Where the middle of the tier goes on the page, and how large things are drawn there.
-pub data View { center: Point, scale: F64, badge_radius: F64 }
+// Among wedges, a support's cross stands on a white disc that prints with at least this radius. The
+// cross spans this share of the disc, so it's over 3 mm across.
+const smallest_ground = 2.7
+const cross_share = 0.6
+
+// Where the middle of the tier goes on the page, and how large things are drawn there. The page is
+// printed at least `zoom` times as large as it's drawn.
+pub data View { center: Point, scale: F64, badge_radius: F64, zoom: F64 = 1.0 }
 
 // One thing that's drawn, and where it lies on the page.
 data Part { bounds: Bounds, markup: Html }
 
-// A drawing in layers, from the bottom up.
+// A drawing in layers, from the bottom up. The supports of wedges go on top, where nothing can hide
+// them.
 pub type Diagram {
-  fills: List<Part>,
-  lines: List<Part>,
-  supports: List<Part>,
-  numbers: List<Part>,
+  fills: List<Part> = [],
+  lines: List<Part> = [],
+  supports: List<Part> = [],
+  numbers: List<Part> = [],
+  wedge_supports: List<Part> = [],
   line_width: F64,
 }
 
@@ -84,18 +92,73 @@ fn numbered(view: View, badge: Badge, label: Text) -> Part {
   }
 }
 
+fn View.cross(self, center: Point, arm: F64) -> Text {
+  strokes = [point(arm, arm), point(arm, -arm)].map(reach => {
+    "M{@coordinates(center - reach)} {@coordinates(center + reach)}"
+  })
+
+  strokes.join("")
+}
+
 // A cross marks each support, and is large enough to see around a thin one.
 fn support_mark(view: View, support: Support) -> Part {
   center = support.center()
   arm = max(0.35 * millimetres(support.diameter), 0.45 * view.badge_radius / view.scale)
-  strokes = [point(arm, arm), point(arm, -arm)].map(reach => {
-    "M{view.coordinates(center - reach)} {view.coordinates(center + reach)}"
-  })
-
   Part {
     bounds: view.bounds([center]).grown(view.scale * max(arm, millimetres(support.diameter) / 2.0)),
-    markup: "<path class=\"support\" d=\"{strokes.join("")}\"/>\n",
+    markup: "<path class=\"support\" d=\"{view.cross(center, arm)}\"/>\n",
   }
+}
+
+// Returns the part of the cake that a support's cross has to itself. Among wedges that's a white
+// ground, which fills the hole unless it would then hide much of a cut. Otherwise it's the middle.
+fn ground(view: View, tier: Tier, support: Support) -> Disc {
+  if not tier.wedges { return Disc { center: support.center(), radius: 0.0 } }
+  hole = view.scale * millimetres(support.diameter) / 2.0
+  on_page = max(smallest_ground / view.zoom, hole.clamp(view.badge_radius, 2.0 * view.badge_radius))
+  Disc { center: support.center(), radius: on_page / view.scale }
+}
+
+// The disc is measured on the cake, and `extra` on the page.
+fn filled(view: View, disc: Disc, extra: F64, color: Str) -> Part {
+  (center, radius) = (view.place(disc.center), view.scale * disc.radius + extra)
+  Part {
+    bounds: Bounds.of([center]).grown(radius),
+    markup: """
+      <circle cx="{number(center.x)}" cy="{number(center.y)}" r="{number(radius)}" fill="{color}"/>
+
+      """,
+  }
+}
+
+fn bold_cross(view: View, disc: Disc) -> Part {
+  arm = cross_share * disc.radius
+  Part {
+    bounds: view.bounds([disc.center]).grown(view.scale * disc.radius),
+    markup: """
+      <path class="support" d="{view.cross(disc.center, arm)}" fill="none" stroke="{ink}" stroke-width="{number(0.3 * view.scale * arm)}"/>
+
+      """,
+  }
+}
+
+// Grounds may overlap, so all of their rims go first, and all of their crosses last.
+fn crosses_on(grounds: [Disc], view: View) -> List<Part> {
+  grounds.map(disc => filled(view, disc, view.line_width() / 2.0, ink))
+    + grounds.map(disc => filled(view, disc, 0.0, "white"))
+    + grounds.map(disc => bold_cross(view, disc))
+}
+
+// Returns a drawing of nothing but these supports of the tier.
+fn of_supports(view: View, tier: Tier, supports: [Support]) -> Diagram {
+  var drawing = Diagram { line_width: view.line_width() }
+  if tier.wedges {
+    drawing.wedge_supports = crosses_on(supports.map(each => ground(view, tier, each)), view)
+  } else {
+    drawing.supports = supports.map(each => support_mark(view, each))
+  }
+
+  drawing
 }
 
 fn tinted_servings(view: View, division: Division) -> List<Part> {
@@ -127,57 +190,56 @@ fn outline_and_cuts(view: View, division: Division) -> List<Part> {
   })
 }
 
-// Returns a badge for each of the tier's cuts, in order. The radius is measured on the cake.
-fn place_badges(guide: Guide, tier: Int, radius: F64) -> List<Badge> {
-  divisions = guide.tier(tier)
+// Returns a badge for each of the tier's cuts, in order.
+fn place_badges(guide: Guide, tier: Int, view: View) -> List<Badge> {
+  (divisions, ordered) = (guide.tier(tier), guide.order.tiers[tier])
   badges.place(
     divisions.map(division => division.slab.top),
     divisions.flat_map(division => segments(division)),
-    guide.order.tiers[tier].supports.map(support => support.center()),
-    radius,
+    ordered.supports.map(support => ground(view, ordered, support)),
+    view.badge_radius / view.scale,
+    ordered.wedges,
   )
 }
 
 pub fn of_tier(guide: Guide, tier: Int, view: View) -> Diagram {
-  divisions = guide.tier(tier)
-  placed = place_badges(guide, tier, view.badge_radius / view.scale)
+  (divisions, ordered) = (guide.tier(tier), guide.order.tiers[tier])
+  placed = place_badges(guide, tier, view)
   Diagram {
+    ..of_supports(view, ordered, ordered.supports),
     fills: divisions.flat_map(division => tinted_servings(view, division)),
     lines: divisions.flat_map(division => outline_and_cuts(view, division)),
-    supports: guide.order.tiers[tier].supports.map(support => support_mark(view, support)),
     numbers: List.filled_by(placed.size, at => numbered(view, placed[at], "{at + 1}")),
-    line_width: view.line_width(),
   }
 }
 
 // Draws each of a tier's cakes by itself, at full size and without color, with its middle at the
 // origin. Each has paper of the given width and length around that, and its numbers stay on it.
 pub fn of_cakes(guide: Guide, tier: Int, badge_radius: F64, papers: [Point]) -> List<Diagram> {
-  placed = place_badges(guide, tier, badge_radius)
+  ordered = guide.order.tiers[tier]
+  full_size = View { center: point(0.0, 0.0), scale: 1.0, badge_radius }
+  placed = place_badges(guide, tier, full_size)
   var diagrams = List<Diagram>(), earlier_cuts = 0
   for at, division in guide.tier(tier) {
     (outline, cuts) = (division.slab.top.outer, segments(division))
-    supports =
-      guide.order.tiers[tier].supports.filter(each => geometry.encloses(outline, each.center()))
+    supports = ordered.supports.filter(each => geometry.encloses(outline, each.center()))
     middle = Bounds.of(outline).center()
     own = badges.bring_onto(
       Bounds { low: middle - papers[at].scale(0.5), high: middle + papers[at].scale(0.5) },
       copy placed[earlier_cuts..earlier_cuts + cuts.size],
       cuts,
-      supports.map(support => support.center()),
+      supports.map(support => ground(full_size, ordered, support)),
       badge_radius,
     )
 
-    view = View { center: point(-middle.x, middle.y), scale: 1.0, badge_radius }
+    view = View { ..full_size, center: point(-middle.x, middle.y) }
     diagrams.push(Diagram {
-      fills: [],
+      ..of_supports(view, ordered, supports),
       lines: outline_and_cuts(view, division),
-      supports: supports.map(support => support_mark(view, support)),
       numbers: List.filled_by(
         own.size,
         cut => numbered(view, own[cut], "{earlier_cuts + cut + 1}"),
       ),
-      line_width: view.line_width(),
     })
 
     earlier_cuts += cuts.size
@@ -186,9 +248,11 @@ pub fn of_cakes(guide: Guide, tier: Int, badge_radius: F64, papers: [Point]) -> 
   diagrams
 }
 
-// Returns how many numbers and supports lie in this area of the page.
+fn count_within(parts: [Part], area: Bounds) -> Int { parts.count(part => part.bounds.meets(area)) }
+
+// Returns how many parts of numbers and supports lie in this area of the page.
 pub fn Diagram.clutter(self, area: Bounds) -> Int {
-  @numbers.count(part => part.bounds.meets(area)) + @supports.count(part => part.bounds.meets(area))
+  count_within(@numbers, area) + count_within(@supports, area) + count_within(@wedge_supports, area)
 }
 
 fn parts_within(parts: [Part], area: Bounds) -> List<Part> {
@@ -203,6 +267,7 @@ pub fn Diagram.within(self, area: Bounds) -> Diagram {
     lines: parts_within(@lines, reach),
     supports: parts_within(@supports, reach),
     numbers: parts_within(@numbers, reach),
+    wedge_supports: parts_within(@wedge_supports, reach),
     line_width: @line_width,
   }
 }
@@ -214,7 +279,7 @@ pub fn Diagram.markup(self) -> Html {
     <g class="tier" fill-rule="evenodd" text-anchor="middle" font-weight="bold">
     {joined(@fills)}<g fill="none" stroke="{ink}" stroke-width="{number(@line_width)}" stroke-linejoin="round">
     {joined(@lines)}{joined(@supports)}</g>
-    {joined(@numbers)}</g>
+    {joined(@numbers)}{joined(@wedge_supports)}</g>
 
     """
 }
