@@ -403,3 +403,10 @@ test "a number that a dowel crowds off a slim wedge's cut stays close to it" {
   tiers = [wedge_tier(11.04, 3, supports)]
   check_marks(Guide(Order { guests: 61, tiers, tolerance_percent: 100, min_thickness: 0.1 }))
 }
+
+test "no serving of a small 3 has a flap that would snap off" {
+  guide = Guide(Order { guests: 11, tiers: [Tier { outline: outline(3, 18, none), height: 6 }] })
+  for serving in paper.read(template.draw(guide, :pt))[0].tints {
+    expect breaks.find(serving, 5.0).all(neck => neck.share <= 0.05)
+  }
+}
