@@ -121,11 +121,13 @@ pub fn find(serving: Tint, limit: F64) -> List<Break> {
   found
 }
 
-// Whether the serving has a neck or a thread, as NOTES.md has them. A break that's within the
-// page's rounding of a limit gets the benefit of the doubt.
+// Whether the serving has a neck, a flap or a thread, as NOTES.md has them. A break that's within
+// the page's rounding of a limit gets the benefit of the doubt.
 pub fn would_break(serving: Tint, thickness: F64) -> Bool {
   find(serving, thickness - blur).any(each => {
-    each.share > 0.1001 or (each.width < thickness / 10.0 - blur and each.share > 0.0031)
+    each.share > 0.1001
+      or (each.width < thickness / 4.0 - blur and each.share > 0.0501)
+      or (each.width < thickness / 10.0 - blur and each.share > 0.0031)
   })
 }
 
@@ -155,4 +157,10 @@ test "the model adds up the walls between holes" {
 test "the model lets a corner hang by a neck, and not by a thread" {
   pierced = tint([box(0, 0, 90, 90), [(1, 12), (12, 1), (23, 12), (12, 23)]])
   expect would_break(pierced, 21.0) and not would_break(pierced, 20.0)
+}
+
+test "the model lets less than a tenth hang by a neck, unless that's very narrow" {
+  // The flap is 7% of the serving, and hangs by 4 mm.
+  flapped = tint([[(0, 0), (52, 0), (52, 16), (40, 4), (40, 40), (0, 40)]])
+  expect would_break(flapped, 17.0) and not would_break(flapped, 16.0)
 }

@@ -37,6 +37,34 @@ test "a narrow notch or a small tail isn't a neck" {
   expect can_lift(tailed, 20.0)
 }
 
+type Tenths = Int where 21 <= it <= 80
+type Reach = Int where 3 <= it <= 14
+
+test "a flap snaps off if it's over a twentieth, and its neck is under a quarter as thick" (
+  tenths: Tenths,
+  reach: Reach,
+) {
+  // The flap widens at 45° from its neck, at a corner of a 40 mm square.
+  (neck, length) = (F64(tenths) / 10.0, F64(reach))
+  flap = [point(40.0 + length, 0.0), point(40.0 + length, neck + length), point(40.0, neck)]
+  piece = Piece { outer: flap + ring([(40, 40), (0, 40), (0, 0)]) }
+  share = length * (neck + length / 2.0) / piece.area()
+  expect can_lift(piece, 20.0) == (share <= 0.1 and (neck >= 5.0 or share <= 0.05))
+}
+
+test "a flap may hang by the walls on both sides of a hole" {
+  // The end is 8% of the piece, and hangs by two walls of 2.2 mm.
+  hole = [point(60.0, 2.2), point(62.0, 15.0), point(60.0, 27.8), point(58.0, 15.0)]
+  piece = Piece { ..block(66, 30), holes: [hole] }
+  expect not can_lift(piece, 18.0) and can_lift(piece, 17.0)
+}
+
+test "a plain taper is no flap, however much of it is narrow" {
+  // Over a twentieth of each is less than 5 mm wide.
+  expect can_lift(Piece { outer: ring([(0, 0), (600, 0), (600, 21)]) }, 20.0)
+  expect can_lift(Piece { outer: ring([(0, 0), (600, 0), (600, 21), (0, 1)]) }, 20.0)
+}
+
 test "a hole that leaves thin walls makes a neck" {
   expect not can_lift(Piece { ..block(90, 28), holes: [rectangle(40, 9, 10, 10)] }, 20.0)
   expect can_lift(Piece { ..block(90, 32), holes: [rectangle(40, 11, 10, 10)] }, 20.0)
@@ -121,7 +149,7 @@ fn pierced_piece(edit rng: random.Rng) -> Piece {
   piece
 }
 
-test "a piece that can be lifted has no neck or thread in the model" (seed: u64) {
+test "a piece that can be lifted has no neck, flap or thread in the model" (seed: u64) {
   var rng = random.new(seed)
   for _ in 0..10 {
     piece = pierced_piece(edit rng)
