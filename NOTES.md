@@ -4,7 +4,7 @@
 1. Making the cuts on the guide gives exactly the number of servings ordered, with no cake left over.
 2. Each serving is one connected piece.
 3. No guest gets more than another by more than the stated tolerance, whichever tiers they're served from.
-4. No serving is too thin to lift.
+4. No serving is too thin to lift, and none has a flap that would snap off.
 5. If no layout passes, the baker is told why, and no guide is written.
 6. The template is the size of the cake, and the card shows the same cuts in the same order.
 7. Taped together by their marks, a cake's sheets are its template at full size, with every edge,
@@ -42,6 +42,9 @@
   more than a tenth of the serving on each side. A pointed tip is allowed, but nothing larger than a
   crumb (0.3% of the serving) may hang by less than a tenth of `min_thickness`, or only by
   walls that are each thinner than that. One such wall beside a hole does no harm.
+- A serving is also too thin if it has a flap: a neck narrower than a quarter of `min_thickness`, with
+  more than a twentieth of the serving on each side. A neck is at an inward corner or curve, or is
+  made of the walls around holes, so a plain taper has none.
 - A serving that's riddled with supports, with over 10,000 ways to tear between them, counts as too
   thin.
 - Unless a tier asks for wedges, each cut goes from edge to edge of one piece, across any holes, at a

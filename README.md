@@ -32,7 +32,7 @@ every guest gets some of the outer edge. Its line in the summary says so:
 Wedges have to be as even and as easy to lift as any serving, and they can't move to avoid a support.
 So a 15 cm cake gives at most 20 wedges, though it gives more servings in rows.
 
-**A ring of dowels usually allows only about 8 to 15 wedges,** from a cake of 20 to 30 cm that would
+**A ring of dowels usually allows only about 8 to 16 wedges,** from a cake of 20 to 30 cm that would
 give 28 to 43 without it. A dowel's hole leaves a weak neck in a slim wedge. A 25 cm round gives 36
 wedges, and with four 1 cm dowels that are 5 cm from its middle, it gives 10. The refusal says when
 the supports are the cause. Then move them, serve fewer guests, or cut that tier without wedges.
@@ -95,7 +95,8 @@ None says that an order is ever accepted.
 - The cakes that were cut are the ones that the order gives, in order, with their supports' holes.
 - The servings are within the tolerance, and those of each tier or digit add up to it.
 - Each serving is one connected piece, and thick enough to lift: a circle of `min_thickness` fits in
-  it, and it has no narrower neck. It may still taper to a long thin point.
+  it, and it has no narrower neck with over a tenth of it on each side. Nor has it a flap of over a
+  twentieth, on a neck under a quarter as thick. It may still taper to a long thin point.
 - In a tier without wedges, making the guide's cuts again, in order, gives exactly its servings.
 - In a tier of wedges, every cut starts at the middle, and every serving has a stretch of the outer
   edge. That the cuts reach the edge and give those servings, at equal angles and in clockwise
@@ -112,8 +113,8 @@ read the SVG files back with models that call none of the program.
 - A tier's printed wedges have one cut each, evenly spaced from the top and clockwise, and equal
   stretches of the outer edge. A hole gets them refused as parted only if two cuts cross it.
 - The examples, which ask for no wedges, give byte for byte the guides that they gave before wedges.
-- Each printed serving has a core, and no neck or thread. The model of necks looks only where two
-  edges come closest, so a long tapering tail is judged by the program alone.
+- Each printed serving has a core, and no neck, flap or thread. The model of necks looks only where
+  two edges come closest, so a long tapering tail is judged by the program alone.
 - Each number sits on its own cut or points at it, clear of other cuts, numbers and supports.
 - Among wedges, each support's × is at least 3 mm across, with only a light ground between its arms,
   on the template, the card and the sheets.

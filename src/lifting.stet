@@ -1,5 +1,6 @@
 // Whether a serving is thick enough to lift. It needs a core as wide as the least thickness, and no
-// neck narrower than that, where it would break. Nor may any bit of it hang by a thread.
+// neck narrower than that, where it would break. Nor may it have a loose flap, or any bit that
+// hangs by a thread.
 import ./geometry { Bounds, Point, point }
 import ./knife { Line }
 import ./piece { Piece }
@@ -8,6 +9,11 @@ import ./walls
 // A narrow place counts as a neck if more than this share of the serving hangs on each side of it.
 // Less than that is a tip or a corner.
 const tip_share = 0.1
+
+// A smaller part is still a flap if it's over this share of the serving, and hangs by less than
+// this share of the least thickness.
+const flap_share = 0.05
+const hinge_share = 0.25
 
 // A thread is this share of the least thickness, and only a crumb, with this share of the serving,
 // may hang by one.
@@ -77,9 +83,8 @@ fn is_pinched(ring: [Point], thickness: F64, tip: F64) -> Bool {
 }
 
 // Looks for a straight neck that's made of the walls on two sides of a hole.
-fn is_perforated(piece: Piece, thickness: F64) -> Bool {
+fn is_perforated(piece: Piece, thickness: F64, tip: F64) -> Bool {
   if piece.holes.is_empty() { return false }
-  tip = tip_share * piece.area()
   perimeter = piece.perimeter()
   for hole in piece.holes {
     for degrees in 0..180 by 15 {
@@ -103,10 +108,17 @@ fn hangs_by_thread(piece: Piece, thread: F64) -> Bool {
   is_pinched(piece.outer, thread, crumb) or walls.can_crumble(piece, thread, crumb)
 }
 
+// Looks for a neck that's narrower than `width`, with over this share of the piece on each side.
+fn has_neck(piece: Piece, width: F64, share: F64) -> Bool {
+  tip = share * piece.area()
+  is_pinched(piece.outer, width, tip)
+    or is_perforated(piece, width, tip)
+    or walls.can_tear(piece, width, tip)
+}
+
 pub fn can_lift(piece: Piece, thickness: F64) -> Bool {
-  not is_pinched(piece.outer, thickness, tip_share * piece.area())
+  find_core(piece, thickness) is not none
+    and not has_neck(piece, thickness, tip_share)
+    and not has_neck(piece, hinge_share * thickness, flap_share)
     and not hangs_by_thread(piece, thread_share * thickness)
-    and find_core(piece, thickness) is not none
-    and not is_perforated(piece, thickness)
-    and not walls.can_tear(piece, thickness, tip_share * piece.area())
 }

@@ -492,3 +492,22 @@ test "the supports aren't blamed for wedges that are too thin without them" with
     expect run_order(guests, [with_wedges(round(15, dowel(0.0, 0.0, 0.6)))]) == bare
   })
 }
+
+// The fields follow the length, as in `, "width": 26`.
+fn numeral(digit: Int, length: F64, fields: Str = "", supports: Str = "") -> Text {
+  "\{\"outline\": \{\"shape\": \"numeral\", \"digits\": \"{digit}\", \"length\": {length}{fields}}, "
+    + "\"height\": 6, \"supports\": [{supports}]}"
+}
+
+fn equal_servings(guests: Int, millilitres: Int) -> CommandResult {
+  CommandResult {
+    stdout: "{guests} servings, within 0.0% of each other (tolerance 10%)\n"
+      + "  tier 1: {guests} servings of about {millilitres} ml\n",
+  }
+}
+
+test "a small 3 still gets a guide, though its best layout has a flap" with scenarios {
+  with_tool(() => {
+    expect run_order(11, [numeral(3, 18.0)]) == equal_servings(11, 72)
+  })
+}
