@@ -511,3 +511,15 @@ test "a small 3 still gets a guide, though its best layout has a flap" with scen
     expect run_order(11, [numeral(3, 18.0)]) == equal_servings(11, 72)
   })
 }
+
+test "a 3 that has room for its servings gets a guide" with scenarios {
+  set_time_limit(120s)
+  (guests, tier, millilitres) = each(
+    (24, numeral(3, 22.0, `, "width": 26`), 82),
+    (17, numeral(3, 28.0, supports: dowel(7.0, 5.0, 1.5)), 113),
+    (18, numeral(3, 24.0, `, "width": 16`), 73),
+  )
+  with_tool(() => {
+    expect run_order(guests, [tier]) == equal_servings(guests, millilitres)
+  })
+}
