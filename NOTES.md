@@ -27,8 +27,10 @@
 - A long, tapering serving is allowed if it has a core and no neck, as a slim wedge of a round cake
   does. So a 23 cm "40" for 34 has a wedge that's 10 cm long and narrows to 4 mm.
 - The search gives up within seconds for a party cake, though some that it refuses can be cut. With
-  supports of 1 to 3 cm and servings of 9 to 15 cm², it refuses about four orders in ten. A 28 cm 3
-  with a 1.5 cm dowel at (7, 5) is refused for 17 guests, but not for 16 or 18.
+  supports of 1 to 3 cm and servings of 9 to 15 cm², it refuses about four orders in ten.
+- Within a tier or digit that isn't in wedges, the servings are always equal. The tolerance isn't used
+  to make one thick enough, so a 16 cm 1 is refused for 4 guests, and so are some digits for 3 that are
+  twice as wide as they're long.
 - An outline is given by a shape and its size. The heart and the digits are our own drawings, so a
   cake from a tin of another shape has to be trimmed to the template.
 - Each digit of a numeral is a cake of its own. A tier's digits stand in a row, 8% of their length

@@ -41,8 +41,8 @@ It exits with 1 if no layout passes, and says why and what to try. It exits with
 the order or the options, or a template of too many sheets, and with 3 if the guide can't be saved or
 its summary can't be printed.
 
-A party cake takes under a second, and 10,000 servings take about half a minute. Refusing a large
-cake that nearly fits can take a few minutes.
+A party cake takes up to about a second, and 10,000 servings take about half a minute. Refusing a
+large cake that nearly fits can take a few minutes.
 
 ## The order
 Lengths are in centimetres, from 0.1 to 1000, with up to two decimal places.
@@ -127,8 +127,10 @@ read the SVG files back with models that call none of the program.
 - A refusal for too few guests, too many, or uneven shares is right, and the tolerance that it
   advises is the least that shares the servings, or more if holes make wedges uneven.
 - A roomy cake isn't refused as too thin. With no supports and the usual thickness, that's servings
-  of 12 cm² from a cake of 16 cm or more. test/ordinary.sh has tighter cakes that must be cut too.
-  Wedges with no supports aren't refused as too thin if a circle of the least thickness fits in each
+  of 12 cm² or more, from a cake that's at least 17 cm long. Any `width` that it's given has to be
+  from 12 cm to one and a half times its length. slow/roomy.sh tries many such cakes, and
+  test/ordinary.sh has tighter ones that must be cut too. A 16 cm 1 can't be cut for 4.
+- Wedges with no supports aren't refused as too thin if a circle of the least thickness fits in each
   with 0.2 mm to spare.
 - A refusal of wedges as too thin blames the supports exactly when the tier gives those wedges
   without them.

@@ -63,8 +63,16 @@ fn has_room_for_supports(order: Order) -> Bool {
   true
 }
 
+// A short or a squat digit may have no way at all to be cut in three or four equal servings.
+fn is_squat(shape: Outline, thickness: F64) -> Bool {
+  :numeral(numeral) = shape else return false
+  length = in_millimetres(numeral.length)
+  length < 8.5 * thickness
+    or (numeral.width is some(width) and in_millimetres(width) > 1.5 * length)
+}
+
 // Whether this is an ordinary tier, which the search has no excuse to refuse. With no supports and
-// a thickness of 2 cm, that's servings of 12 cm² or more, from a digit that's at least 16 cm long.
+// a thickness of 2 cm, that's servings of 12 cm² or more, from a digit that's at least 17 cm long.
 fn is_roomy(order: Order, tier: Tier, serving_volume: F64) -> Bool {
   thickness = in_millimetres(order.min_thickness)
   hole = tier.supports.map(support => support.diameter).max().map(it => in_millimetres(it)) else 0.0
@@ -72,6 +80,7 @@ fn is_roomy(order: Order, tier: Tier, serving_volume: F64) -> Bool {
     tier.supports.map(each => Support { ..each, diameter: each.diameter + order.min_thickness })
   serving_volume / in_millimetres(tier.height) >= 3.0 * (thickness + hole).powi(2)
     and stroke_width(tier.outline) - hole >= 1.6 * thickness
+    and not is_squat(tier.outline, thickness)
     and has_room_for_supports(Order { ..order, tiers: [Tier { ..tier, supports: padded }] })
 }
 

@@ -2,7 +2,8 @@
 //
 // Each cut splits a piece into two that hold whole servings. Many cuts do that, so they're ranked
 // by a quick estimate. The best few are each followed to the end in haste, the winner is kept, and
-// its two sides are then searched in the same way.
+// its two sides are then searched in the same way. If that only just fails, a last search backs up
+// from each thin serving to try other cuts.
 import parallel
 import ./geometry { Point }
 import ./knife { Cut }
@@ -52,6 +53,14 @@ const persistence = 4
 // few thin servings is begun again in another direction, up to this many attempts in all.
 const near_miss = 2
 const max_attempts = 3
+
+// The last search may look at this many pieces for each serving. Each side of a cut gets only a
+// part of the effort that's left, so that a hopeless side leaves some for other cuts.
+const effort_per_serving = 20
+const effort_parts = 3
+
+// It follows this many first cuts at a time, and stops at the first batch that gives a layout.
+const batch_size = 8
 
 // Returns the cost of `count` equal servings with this perimeter and area in all. A square costs 1.
 // The cost rises steeply for a long or ragged shape, so that no one serving takes all the blame.
@@ -132,12 +141,19 @@ fn serve(piece: Piece, thickness: F64) -> Draft {
   }
 }
 
-// Makes a move, and has `divide` finish each side.
+// Makes a move, and has `divide` finish each side. The smaller is first, since it fails sooner.
 fn follow(task: Task, move: Move, divide: fn(Task) -> Draft?) -> Draft? {
   Portion { parts, left_count } = move.portion
   grain = (parts.cut.segment.to - parts.cut.segment.from).normalize_or_zero()
-  left = try divide(Task { piece: parts.left, count: left_count, grain })
-  right = try divide(Task { piece: parts.right, count: task.count - left_count, grain })
+  on_left = Task { piece: parts.left, count: left_count, grain }
+  on_right = Task { piece: parts.right, count: task.count - left_count, grain }
+  (left, right) = if on_left.count <= on_right.count {
+    (try divide(on_left), try divide(on_right))
+  } else {
+    smaller = try divide(on_right)
+    (try divide(on_left), smaller)
+  }
+
   Draft {
     layout: Layout {
       cuts: [parts.cut] + left.layout.cuts + right.layout.cuts,
@@ -193,6 +209,59 @@ fn careful_draft(task: Task, thickness: F64, avoided: [Point]) -> Draft? {
   if careful.rank() < hasty.rank() { careful } else { hasty }
 }
 
+// A neck can only be mended by a cut right through it, so a move that leaves one is nearly doomed.
+fn leaves_neck(task: Task, move: Move, thickness: F64) -> Bool {
+  serving_area = task.piece.area() / F64(task.count)
+  lifting.has_waist(move.portion.parts.left, thickness, serving_area)
+    or lifting.has_waist(move.portion.parts.right, thickness, serving_area)
+}
+
+// Tries one move after another until no serving is thin, or `effort` is spent. That counts the
+// pieces whose moves were listed, and a move that fails at once is free.
+fn dogged_draft(task: Task, thickness: F64, edit effort: Int) -> Draft? {
+  claim if result is some(draft) { draft.is_for(task.count) }
+
+  if task.count == 1 {
+    draft = serve(task.piece, thickness)
+    return if draft.thin_count == 0 { draft } else { none }
+  }
+
+  effort -= 1
+  for move in moves(task) {
+    if leaves_neck(task, move, thickness) { continue }
+    before = effort
+    found = follow(task, move, side => {
+      var allowance = effort / effort_parts
+      effort -= allowance
+      draft = dogged_draft(side, thickness, edit allowance)
+      effort += allowance
+      draft
+    })
+
+    if found is not none { return found }
+    if effort < before and effort <= 0 { break }
+  }
+
+  none
+}
+
+// Follows the most promising first cuts doggedly.
+fn last_resort(task: Task, thickness: F64) -> Draft? {
+  claim if result is some(draft) { draft.is_for(task.count) }
+
+  options = moves(task).filter(move => not leaves_neck(task, move, thickness))
+  for batch in options.first_items(breadth(task.count) / 2).chunks(batch_size) {
+    drafts = parallel.map(batch, move => follow(task, move, side => {
+      var effort = effort_per_serving * side.count
+      dogged_draft(side, thickness, edit effort)
+    }))
+
+    if drafts.filter_map(draft => draft).min_by(draft => draft.cost) is some(best) { return best }
+  }
+
+  none
+}
+
 // Returns the best layout that the search finds in which every serving can be lifted.
 pub fn find(top: Piece, count: Int, thickness: F64) -> Layout? {
   require count >= 1
@@ -203,11 +272,12 @@ pub fn find(top: Piece, count: Int, thickness: F64) -> Layout? {
   task = Task { piece: top, count, grain: geometry.heading(0.0) }
   var tried = List<Point>()
   for _ in 0..max_attempts {
-    draft = try careful_draft(task, thickness, tried)
+    draft = careful_draft(task, thickness, tried) else break
     if draft.thin_count == 0 { return draft.layout }
-    if draft.thin_count > near_miss { return none }
+    if draft.thin_count > near_miss { break }
     tried.push((try draft.layout.cuts.first()).line.along)
   }
 
-  none
+  was_near_miss = not tried.is_empty()
+  if was_near_miss { (try last_resort(task, thickness)).layout } else { none }
 }

@@ -82,6 +82,12 @@ fn is_pinched(ring: [Point], thickness: F64, tip: F64) -> Bool {
   false
 }
 
+// Whether a piece that's still to be divided has a neck in its outer ring, with more on each side
+// than the tip of one serving.
+pub fn has_waist(piece: Piece, thickness: F64, serving_area: F64) -> Bool {
+  is_pinched(piece.outer, thickness, tip_share * serving_area)
+}
+
 // Looks for a straight neck that's made of the walls on two sides of a hole.
 fn is_perforated(piece: Piece, thickness: F64, tip: F64) -> Bool {
   if piece.holes.is_empty() { return false }

@@ -410,3 +410,8 @@ test "no serving of a small 3 has a flap that would snap off" {
     expect breaks.find(serving, 5.0).all(neck => neck.share <= 0.05)
   }
 }
+
+test "a layout that only the last search finds keeps the same promises" {
+  set_time_limit(120s)
+  check(Order { guests: 18, tiers: [Tier { outline: outline(3, 24, 16), height: 6 }] })
+}
