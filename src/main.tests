@@ -523,3 +523,11 @@ test "a 3 that has room for its servings gets a guide" with scenarios {
     expect run_order(guests, [tier]) == equal_servings(guests, millilitres)
   })
 }
+
+test "a folder that ends in /. is made, and saved to" with scenarios {
+  with_tool(() => {
+    write_order("order.json", 12, [round_json(18, 8)])
+    expect run_command("order.json out/.") == equal_servings(12, 170)
+    expect saved("template.svg").contains("12 fatias") and saved("card.svg").contains("12 fatias")
+  })
+}
