@@ -531,3 +531,31 @@ test "a folder that ends in /. is made, and saved to" with scenarios {
     expect saved("template.svg").contains("12 fatias") and saved("card.svg").contains("12 fatias")
   })
 }
+
+// These add nothing to a folder's path, before or after any of its names.
+table Filler | text: Str {
+  slash      | "/"
+  dot        | "/."
+}
+
+type Fillers = List<Filler> where it.size <= 3
+
+fn spelled(fillers: Fillers) -> Text { fillers.map(filler => filler.text).join("") }
+
+test "however a folder is spelled, the guide is saved there as usual" (
+  before: Fillers,
+  between: Fillers,
+  after: Fillers,
+  is_there: Bool,
+) with scenarios {
+  with_tool(() => {
+    write_order("order.json", 2, [round(20)])
+    usual = run_command("order.json usual --paper a4")
+    if is_there { write_file("guides/out/sheets.html", "another order's") }
+    folder = ".{spelled(before)}/guides{spelled(between)}/out{spelled(after)}"
+    expect run_command("order.json {folder} --paper a4") == usual
+    for name in ["template.svg", "card.svg", "sheets.html"] {
+      expect read_file("guides/out/{name}") == read_file("usual/{name}")
+    }
+  })
+}
