@@ -63,6 +63,13 @@ fn plan(wanted: Order) -> Guide {
   }
 }
 
+// No name can be added to a Path that ends in `/.`, though one can if a slash follows that.
+fn folder_path(folder: cli.File) -> Path {
+  if not folder.text().ends_with("/.") { return folder.path() }
+  with_slash: system.Setting = "{folder.setting()}/"
+  "{with_slash}"
+}
+
 fn remove_sheets(folder: Path) {
   claim if succeeds { io.remove returned _ }
 
@@ -94,7 +101,7 @@ fn run(options: Options) {
 
   guide = plan(wanted)
   printout = options.paper.map(paper => sheets.draw(guide, options.language, paper))
-  save(guide, options.language, printout, options.folder.path()) catch e {
+  save(guide, options.language, printout, folder_path(options.folder)) catch e {
     fail Failure.write_failed("the guide wasn't saved: {e}")
   }
 
