@@ -559,3 +559,12 @@ test "however a folder is spelled, the guide is saved there as usual" (
     }
   })
 }
+
+test "a middle dowel's white disc changes nothing in the summary" with scenarios {
+  with_tool(() => {
+    expect run_order(24, [with_wedges(round(30, dowel(0.0, 0.0, 0.6)))]) == CommandResult {
+      stdout: "24 servings, within 0.0% of each other (tolerance 10%)\n"
+        + "  tier 1: 24 wedges of about 294 ml\n",
+    }
+  })
+}
