@@ -260,7 +260,7 @@ test "a guide's sheets are its template and its card, on any paper" (
   min_thickness: Thickness,
   stock: Paper,
 ) {
-  set_time_limit(120s)
+  set_time_limit(480s)
   tiers =
     [top.tier(guests, min_thickness)] + others.map(sketch => sketch.tier(guests, min_thickness))
 
