@@ -53,6 +53,21 @@ pub type Refusal =
   | parted_wedge(tier: Int)  // a support's hole would leave a wedge in two pieces
   | uneven_wedges(tier: Int, needed_percent: Tenths)  // the holes take too much from some of them
 
+// The servings that a sharing asks of one slab. Wedges have only one layout, which is quick to make
+// and to judge, so they're cut as soon as they're shared out. Any other slab waits for a search.
+type Share { slab: Slab, count: Int, wedges: Layout? = none }
+  claim if @wedges is some(cut_up) { cut_up.servings.size == @count }
+
+// The ratio of the largest serving to the smallest, and the tier whose own servings differ most.
+data Spread { ratio: F64, least_even_tier: Int }
+
+// The slab at this place can't give its share, though it might give a smaller one.
+data BadShare { at: Int, reason: Refusal }
+
+// The layouts that searches have found, by the slab's place and its number of servings.
+type Found { layouts: Map<(Int, Int), Layout> = Map() }
+  claim every key, known in @layouts { known.servings.size == key.1 }
+
 // Misplacing the cuts, and drawing circles with straight edges, change the ratio between two
 // servings by less than this.
 const placement_error = 10.0 * portions.precision
@@ -90,20 +105,28 @@ fn cut_wedges(slab: Slab, count: Int, thickness: F64) -> Layout {
   found
 }
 
-// Returns the volumes of the slab's smallest serving and of its largest. They differ only for
-// wedges, which can't move to make up for a hole.
-fn serving_range(slab: Slab, count: Int, thickness: F64) -> (F64, F64) {
-  mean = F64(slab.volume_of(slab.top)) / F64(count)
-  if not slab.wedges or slab.top.holes.is_empty() { return (mean, mean) }
-  found = cut_wedges(slab, count, thickness) catch Refusal(_) { return (mean, mean) }
-  volumes = found.servings.map(wedge => slab.volume_of(wedge)).sorted()
-  (F64(volumes[0]), F64(volumes[count - 1]))
+// Fails with a Refusal if the slab is in wedges, and they can't be served.
+fn Share.new(slab: Slab, count: Int, thickness: Length) -> Share {
+  claim if succeeds { identical(result.slab, slab) and result.count == count }
+
+  if not slab.wedges { return Share { slab, count } }
+  Share { slab, count, wedges: cut_wedges(slab, count, millimetres(thickness)) }
 }
 
-// Returns the ratio of the largest serving to the smallest, as they'd be cut, and the tier whose
-// own servings differ most.
-fn spread(cakes: [Slab], counts: [Int], thickness: F64) -> (F64, Int) {
-  ranges = List.filled_by(cakes.size, at => serving_range(cakes[at], counts[at], thickness))
+// Returns the volumes of the smallest serving and of the largest. They differ only for wedges,
+// which can't move to make up for a hole.
+fn Share.serving_range(self) -> (F64, F64) {
+  if @wedges is some(cut_up) and not @slab.top.holes.is_empty() {
+    volumes = cut_up.servings.map(wedge => @slab.volume_of(wedge)).sorted()
+    return (F64(volumes[0]), F64(volumes[@count - 1]))
+  }
+
+  mean = F64(@slab.volume_of(@slab.top)) / F64(@count)
+  (mean, mean)
+}
+
+fn Spread.of(shares: [Share]) -> Spread {
+  ranges = shares.map(share => share.serving_range())
   var smallest = F64.infinity(), largest = 0.0
   for (low, high) in ranges {
     smallest = min(smallest, low)
@@ -111,105 +134,134 @@ fn spread(cakes: [Slab], counts: [Int], thickness: F64) -> (F64, Int) {
   }
 
   worst = ranges.find_max_by(((low, high)) => high / low) else panic("there's a slab")
-  (largest / smallest, cakes[worst].tier)
-}
-
-fn wedge_fault(slab: Slab, count: Int, thickness: F64) -> Refusal? {
-  _ = cut_wedges(slab, count, thickness) catch Refusal(reason) { return reason }
-  none
+  Spread { ratio: largest / smallest, least_even_tier: shares[worst].slab.tier }
 }
 
 // Returns the slabs as they'd be if no tier of wedges had supports.
-fn with_whole_wedges(order: Order) -> List<Slab> {
+fn without_wedge_supports(order: Order) -> List<Slab> {
   tiers = order.tiers.map(tier => if tier.wedges { Tier { ..tier, supports: [] } } else { tier })
   slabs.of(Order { ..order, tiers })
 }
 
-// Returns the first slab whose wedges can't be served, and why.
-fn find_bad_wedges(order: Order, cakes: [Slab], counts: [Int]) -> (Int, Refusal)? {
-  thickness = millimetres(order.min_thickness)
-  for at, slab in cakes {
-    if not slab.wedges { continue }
-    fault = wedge_fault(slab, counts[at], thickness) else continue
-    are_holes_to_blame = fault is :too_thin(_)
-      and wedge_fault(with_whole_wedges(order)[at], counts[at], thickness) is none
-    return (at, if are_holes_to_blame { :thinned_wedges(slab.tier) } else { fault })
+// Returns the reason to give for a slab's bad wedges. The supports are to blame for thin ones that
+// would pass without them.
+fn blame(order: Order, at: Int, count: Int, reason: Refusal) -> Refusal {
+  :too_thin(tier) = reason else return reason
+  bare = without_wedge_supports(order)[at]
+  _ = Share(bare, count, order.min_thickness) catch Refusal(_) { return reason }
+  :thinned_wedges(tier)
+}
+
+// Fails with a BadShare for the first slab whose wedges can't be served.
+fn shares_for(order: Order, cakes: [Slab], counts: [Int]) -> List<Share> {
+  claim if succeeds {
+    result.size == cakes.size and every at, share in result {
+      identical(share.slab, cakes[at]) and share.count == counts[at]
+    }
   }
 
-  none
+  var shares = List<Share>()
+  for at, slab in cakes {
+    share = Share(slab, counts[at], order.min_thickness) catch Refusal(reason) {
+      fail BadShare { at, reason: blame(order, at, counts[at], reason) }
+    }
+
+    shares.push(share)
+  }
+
+  shares
 }
 
 // A cake that has no room for its guests is too small, unless wide supports took its wedges' room.
 fn why_no_room(order: Order, cakes: [Slab], volumes: [Volume]) -> Refusal {
-  if has_room(order, with_whole_wedges(order))
+  if has_room(order, without_wedge_supports(order))
       and sharing.share(volumes, List.filled(cakes.size, order.guests), order.guests)
-        is some(counts)
-      and find_bad_wedges(order, cakes, counts) is some((_, :thinned_wedges(tier))) {
-    return :thinned_wedges(tier)
+        is some(counts) {
+    _ = shares_for(order, cakes, counts) catch BadShare(bad) {
+      if bad.reason is :thinned_wedges(_) { return bad.reason }
+    }
   }
 
   :too_small
 }
 
-// Shares out the servings and lays out each slab. If a slab's share comes out too thin, or with a
-// parted wedge, the others take more, for as long as the tolerance allows.
+// The counts alone are too uneven. Holes in wedges may call for still more tolerance than they do,
+// so the advice goes by the servings as they'd be cut, or the baker would be refused a second time.
+fn why_uneven(order: Order, cakes: [Slab], counts: [Int]) -> Refusal {
+  shares = List.filled_by(cakes.size, at => {
+    (slab, count) = (cakes[at], counts[at])
+
+    // Wedges that can't be served will never be cut at this count, so they're taken as equal.
+    Share(slab, count, order.min_thickness) catch Refusal(_) { Share { slab, count } }
+  })
+
+  :uneven(tolerance_for(Spread.of(shares).ratio))
+}
+
+// Fails with a BadShare if there's no layout for the share of the slab at this place.
+fn search(share: Share, at: Int, thickness: Length, edit found: Found) -> Layout {
+  claim if succeeds { result.servings.size == share.count }
+
+  if found.layouts.get((at, share.count)) is some(known) { return known }
+
+  too_thin = BadShare { at, reason: :too_thin(share.slab.tier) }
+  if share.count > capacity(share.slab, thickness) { fail too_thin }
+  cut_up = layout.find(share.slab.top, share.count, millimetres(thickness)) else fail too_thin
+  found.layouts[(at, share.count)] = cut_up
+  cut_up
+}
+
+// Lays out each slab, for counts that are even enough. It fails with a BadShare if another sharing
+// is worth trying, and with a Refusal if the holes make the wedges uneven.
+fn lay_out(order: Order, cakes: [Slab], counts: [Int], edit found: Found) -> List<Division> {
+  require counts.size == cakes.size
+  claim if succeeds { identical(result.map(division => division.slab), cakes) }
+  claim if succeeds {
+    result.sum(division => division.layout.servings.size) == counts.sum()
+  }
+
+  shares = shares_for(order, cakes, counts)
+  Spread { ratio, least_even_tier } = Spread.of(shares)
+  if not is_within_tolerance(ratio, order) {
+    fail Refusal.uneven_wedges(least_even_tier, tolerance_for(ratio))
+  }
+
+  var divisions = List<Division>()
+  for at, share in shares {
+    invariant identical(divisions.map(division => division.slab), cakes[..at])
+    invariant divisions.sum(division => division.layout.servings.size) == counts[..at].sum()
+
+    cut_up = share.wedges else search(share, at, order.min_thickness, edit found)
+    divisions.push(Division { slab: share.slab, layout: cut_up })
+  }
+
+  divisions
+}
+
+// Shares out the servings and lays out each slab. If a slab can't give its share, the others take
+// more, for as long as the tolerance allows. After that, the baker is told of the first fault.
 fn divide(order: Order, cakes: [Slab]) -> List<Division> {
   claim if succeeds { identical(result.map(division => division.slab), cakes) }
   claim if succeeds {
     result.sum(division => division.layout.servings.size) == order.guests
   }
 
-  thickness = millimetres(order.min_thickness)
   volumes = cakes.map(slab => slab.volume_of(slab.top))
   if order.guests < cakes.size { fail Refusal.too_few_guests(cakes.size) }
   if not has_room(order, cakes) { fail why_no_room(order, cakes, volumes) }
 
   var limits: List<Int> = List.filled(cakes.size, order.guests)
-  var layouts = Map<(Int, Int), Layout>(), first_fault: Refusal? = none
+  var found = Found {}, first_fault: Refusal? = none
   while sharing.share(volumes, limits, order.guests) is some(counts) {
-    invariant every key, known in layouts { known.servings.size == key.1 }
-
-    (ratio, least_even_tier) = spread(cakes, counts, thickness)
     if not is_within_tolerance(sharing.ratio(volumes, counts), order) {
-      if first_fault is none { fail Refusal.uneven(tolerance_for(ratio)) }
-      break
+      fail first_fault else why_uneven(order, cakes, counts)
     }
 
-    // Wedges are quick to judge, so that comes before any search.
-    if find_bad_wedges(order, cakes, counts) is some((at, fault)) {
-      first_fault = first_fault else fault
+    return lay_out(order, cakes, counts, edit found) catch BadShare { at, reason } {
+      first_fault = first_fault else reason
       limits[at] = counts[at] - 1
       continue
     }
-
-    if not is_within_tolerance(ratio, order) {
-      fail Refusal.uneven_wedges(least_even_tier, tolerance_for(ratio))
-    }
-
-    var divisions = List<Division>()
-    for at, slab in cakes {
-      invariant identical(divisions.map(division => division.slab), cakes[..at])
-      invariant divisions.sum(division => division.layout.servings.size) == counts[..at].sum()
-
-      found = if counts[at] > capacity(slab, order.min_thickness) {
-        none
-      } else if slab.wedges {
-        wedges.cut(slab.top, counts[at])
-      } else {
-        layouts.get((at, counts[at])) else layout.find(slab.top, counts[at], thickness)
-      }
-
-      if found is some(cut_up) {
-        divisions.push(Division { slab, layout: cut_up })
-        layouts[(at, counts[at])] = cut_up
-      } else {
-        first_fault = first_fault else Refusal.too_thin(slab.tier)
-        limits[at] = counts[at] - 1
-        break
-      }
-    }
-
-    if divisions.size == cakes.size { return divisions }
   }
 
   fail first_fault else panic("only a fault lowers a limit")
