@@ -1,9 +1,9 @@
 // The card that goes in the box: an A6 panel for each tier, side by side, to be folded.
 import markup
-import ./diagram { Diagram, View, number }
+import ./diagram { Diagram, View }
 import ./geometry { Point, point }
 import ./guide { Guide }
-import ./svg { Column }
+import ./svg { Column, number }
 import ./wording { Language }
 
 const panel_width = 105.0
@@ -26,14 +26,14 @@ pub data Card { panels: List<Panel>, zoom: F64 }
 
 fn border(left: F64) -> Html {
   """
-    <rect x="{number(left + 4.0)}" y="4" width="{number(panel_width - 8.0)}" height="{number(panel_height - 8.0)}" rx="4" fill="none" stroke="{diagram.accent}" stroke-width="0.35"/>
+    <rect x="{number(left + 4.0)}" y="4" width="{number(panel_width - 8.0)}" height="{number(panel_height - 8.0)}" rx="4" fill="none" stroke="{svg.accent}" stroke-width="0.35"/>
 
     """
 }
 
 fn step(left: F64, y: F64, text: Str) -> Html {
   """
-    <circle cx="{number(left + 11.0)}" cy="{number(y - 1.1)}" r="0.6" fill="{diagram.accent}"/>
+    <circle cx="{number(left + 11.0)}" cy="{number(y - 1.1)}" r="0.6" fill="{svg.accent}"/>
     <text x="{number(left + 13.5)}" y="{number(y)}" font-size="3.2">{text}</text>
 
     """

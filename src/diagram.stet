@@ -8,9 +8,8 @@ import ./geometry { Bounds, Point, Segment, point }
 import ./guide { Guide }
 import ./order { Support, Tier, millimetres }
 import ./piece { Piece }
+import ./svg { accent, ink, number }
 
-pub const ink = "#4a2c22"
-pub const accent = "#b3265a"
 const tints: List<Text> = ["#fde3e7", "#fff1cf", "#e3f2df", "#fce5d2", "#e9e4f6"]
 
 // Among wedges, a support's cross stands on a white disc that prints with at least this radius. The
@@ -35,8 +34,6 @@ pub type Diagram {
   wedge_supports: List<Part> = [],
   line_width: F64,
 }
-
-pub fn number(value: F64) -> Text { value.to_fixed(3).without_trailing_zeros() }
 
 // Returns a tier's width and length.
 pub fn extent(guide: Guide, tier: Int) -> Point {

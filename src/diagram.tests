@@ -44,5 +44,3 @@ test "a cake's numbers stay on its paper" {
   guide = Guide(Order { guests: 16, tiers: [tier], min_thickness: 0.3 })
   expect reach_of_numbers(guide, 262.0) > 20.0 and reach_of_numbers(guide, 40.0) <= 20.0
 }
-
-expect number(100.0) == "100" and number(2.5004) == "2.5"

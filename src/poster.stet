@@ -4,8 +4,9 @@
 // The sheets as they lie once they're taped are measured from the middle of the drawing, and each
 // sheet from its top left corner. Both are in millimetres, and y points down.
 import markup
-import ./diagram { Diagram, number }
+import ./diagram { Diagram }
 import ./geometry { Bounds, Point, Segment, point }
+import ./svg { number }
 import ./tiling { Cell, Grid, in_millimetres }
 
 // Nothing on a cake or a card is blue, dotted or a diamond, so these can't be taken for its lines.

@@ -1,11 +1,11 @@
 // The guide on the shop's own paper: one HTML file, with an SVG sheet for each page.
 import markup
 import ./card { Card }
-import ./diagram { number }
+import ./diagram
 import ./geometry { Bounds }
 import ./guide { Guide }
 import ./poster { Figure, Poster }
-import ./svg { Column }
+import ./svg { Column, number }
 import ./template
 import ./tiling { Extent, Paper }
 import ./wording { Language }
@@ -100,7 +100,7 @@ fn clipped(id: Int, area: Bounds, body: Html) -> Html {
 fn page(paper: Paper, at: Int, heading: Html, window: Html) -> Html {
   (width, height) = (number(paper.extent().x), number(paper.extent().y))
   """
-    <svg xmlns="http://www.w3.org/2000/svg" width="{width}mm" height="{height}mm" viewBox="0 0 {width} {height}" font-family="{svg.font}" fill="{diagram.ink}">
+    <svg xmlns="http://www.w3.org/2000/svg" width="{width}mm" height="{height}mm" viewBox="0 0 {width} {height}" font-family="{svg.font}" fill="{svg.ink}">
     {clipped(2 * at, paper.label_bounds(), heading)}{clipped(2 * at + 1, paper.window_bounds(), window)}</svg>
 
     """

@@ -1,9 +1,14 @@
 // What the template, the card and the sheets have in common as documents.
 import markup
-import ./diagram { number }
 import ./geometry { Point }
 
 pub const font = "Helvetica, Arial, sans-serif"
+pub const ink = "#4a2c22"
+pub const accent = "#b3265a"
+
+pub fn number(value: F64) -> Text { value.to_fixed(3).without_trailing_zeros() }
+
+expect number(100.0) == "100" and number(2.5004) == "2.5"
 
 // A line of text is centered on `center`, and shrinks if it would be wider than `width`.
 pub data Column { center: F64, width: F64 }
@@ -29,7 +34,7 @@ pub fn Column.line(self, y: F64, size: F64, text: Str) -> Html {
 
 pub fn Column.title(self, y: F64, size: F64, text: Str) -> Html {
   """
-    <g font-family="Georgia, 'Liberation Serif', serif" font-weight="bold" fill="{diagram.accent}">
+    <g font-family="Georgia, 'Liberation Serif', serif" font-weight="bold" fill="{accent}">
     {@line(y, size, text)}</g>
 
     """
@@ -39,7 +44,7 @@ pub fn Column.title(self, y: F64, size: F64, text: Str) -> Html {
 pub fn ruler(center: F64, y: F64) -> Html {
   ticks = " v-2.5 v2.5 h10".repeat(10)
   """
-    <path class="ruler" d="M{number(center - 50.0)},{number(y)}{ticks} v-2.5" fill="none" stroke="{diagram.ink}" stroke-width="0.3"/>
+    <path class="ruler" d="M{number(center - 50.0)},{number(y)}{ticks} v-2.5" fill="none" stroke="{ink}" stroke-width="0.3"/>
 
     """
 }
@@ -48,7 +53,7 @@ pub fn ruler(center: F64, y: F64) -> Html {
 pub fn document(title: Str, extent: Point, zoom: F64, body: [Html]) -> Text {
   (width, height) = (extent.x.ceil(), extent.y.ceil())
   page: Html = """
-    <svg xmlns="http://www.w3.org/2000/svg" width="{number(width * zoom)}mm" height="{number(height * zoom)}mm" viewBox="0 0 {number(width)} {number(height)}" font-family="{font}" fill="{diagram.ink}">
+    <svg xmlns="http://www.w3.org/2000/svg" width="{number(width * zoom)}mm" height="{number(height * zoom)}mm" viewBox="0 0 {number(width)} {number(height)}" font-family="{font}" fill="{ink}">
     <title>{title}</title>
     <rect width="{number(width)}" height="{number(height)}" fill="white"/>
     {body}</svg>
