@@ -5,7 +5,7 @@ import ./piece { Piece }
 // A round badge. One that's beside its cut, and not on it, has a pointer whose tip is on the cut.
 pub data Badge { center: Point, tip: Point? = none }
 
-// What a badge mustn't cover: another badge, or some of a support's mark.
+// What a badge mustn't cover: another badge, or some of a support's cross.
 pub data Disc { center: Point, radius: F64 }
 
 // Places along a cut to try, on each side of its middle.
@@ -16,6 +16,9 @@ const padding = 0.05
 
 // What a badge has to keep off: the cuts, the supports, and the badges so far with their pointers.
 data Crowd { lines: List<Segment>, discs: List<Disc>, radius: F64 }
+
+// A single spot to keep off.
+pub fn Disc.dot(center: Point) -> Disc { Disc { center, radius: 0.0 } }
 
 fn Disc.distance_to(self, spot: Point) -> F64 { (@center - spot).length() - @radius }
 

@@ -24,14 +24,18 @@ pub data View { center: Point, scale: F64, badge_radius: F64, zoom: F64 = 1.0 }
 // One thing that's drawn, and where it lies on the page.
 data Part { bounds: Bounds, markup: Html }
 
-// A drawing in layers, from the bottom up. The supports of wedges go on top, where nothing can hide
-// them.
+// A support's ×, measured on the cake. It reaches `arm` to each side of the middle of the hole.
+// Among wedges, the cuts would hide it, so it stands on a white ground. Elsewhere it has none.
+data Cross { hole: Disc, arm: F64, ground: Disc? = none }
+
+// A drawing in layers, from the bottom up. Crosses on grounds go on top instead, where nothing can
+// hide them.
 pub type Diagram {
   fills: List<Part> = [],
-  lines: List<Part> = [],
-  supports: List<Part> = [],
-  numbers: List<Part> = [],
-  wedge_supports: List<Part> = [],
+  lines: List<Part>,
+  supports: List<Part>,
+  numbers: List<Part>,
+  are_supports_on_top: Bool,
   line_width: F64,
 }
 
@@ -67,13 +71,13 @@ fn View.path(self, piece: Piece) -> Text {
   rings.map(ring => "M{ring.map(corner => @coordinates(corner)).join(" ")}Z").join("")
 }
 
-// A pointer is a solid wedge, so that nobody takes it for a line to cut.
+// A pointer is a solid triangle, so that nobody takes it for a line to cut.
 fn pointer(view: View, badge: Badge) -> Html {
   tip = badge.tip else return ""
   toward = (tip - badge.center).normalize_or_zero()
   side = point(-toward.y, toward.x).scale(0.6 * view.badge_radius / view.scale)
-  wedge = Piece { outer: [tip, badge.center + side, badge.center - side] }
-  "<path class=\"pointer\" d=\"{view.path(wedge)}\" fill=\"{accent}\"/>\n"
+  triangle = Piece { outer: [tip, badge.center + side, badge.center - side] }
+  "<path class=\"pointer\" d=\"{view.path(triangle)}\" fill=\"{accent}\"/>\n"
 }
 
 fn numbered(view: View, badge: Badge, label: Text) -> Part {
@@ -89,31 +93,47 @@ fn numbered(view: View, badge: Badge, label: Text) -> Part {
   }
 }
 
-fn View.cross(self, center: Point, arm: F64) -> Text {
-  strokes = [point(arm, arm), point(arm, -arm)].map(reach => {
-    "M{@coordinates(center - reach)} {@coordinates(center + reach)}"
-  })
-
-  strokes.join("")
-}
-
-// A cross marks each support, and is large enough to see around a thin one.
-fn support_mark(view: View, support: Support) -> Part {
-  center = support.center()
-  arm = max(0.35 * millimetres(support.diameter), 0.45 * view.badge_radius / view.scale)
-  Part {
-    bounds: view.bounds([center]).grown(view.scale * max(arm, millimetres(support.diameter) / 2.0)),
-    markup: "<path class=\"support\" d=\"{view.cross(center, arm)}\"/>\n",
+// A cross is large enough to see around a thin support. Its ground fills the hole, unless it would
+// then hide much of a cut.
+fn Cross.new(support: Support, is_among_wedges: Bool, view: View) -> Cross {
+  diameter = millimetres(support.diameter)
+  hole = Disc { center: support.center(), radius: diameter / 2.0 }
+  if not is_among_wedges {
+    return Cross { hole, arm: max(0.35 * diameter, 0.45 * view.badge_radius / view.scale) }
   }
+
+  on_page = (view.scale * hole.radius).clamp(view.badge_radius, 2.0 * view.badge_radius)
+  radius = max(smallest_ground / view.zoom, on_page) / view.scale
+  Cross { hole, arm: cross_share * radius, ground: Disc { ..hole, radius } }
 }
 
-// Returns the part of the cake that a support's cross has to itself. Among wedges that's a white
-// ground, which fills the hole unless it would then hide much of a cut. Otherwise it's the middle.
-fn ground(view: View, tier: Tier, support: Support) -> Disc {
-  if not tier.wedges { return Disc { center: support.center(), radius: 0.0 } }
-  hole = view.scale * millimetres(support.diameter) / 2.0
-  on_page = max(smallest_ground / view.zoom, hole.clamp(view.badge_radius, 2.0 * view.badge_radius))
-  Disc { center: support.center(), radius: on_page / view.scale }
+fn crosses_of(tier: Tier, view: View) -> List<Cross> {
+  tier.supports.map(support => Cross(support, tier.wedges, view))
+}
+
+// Returns what a number mustn't cover: all of the ground, or else just the point where the arms
+// meet.
+fn Cross.kept_clear(self) -> Disc { @ground else Disc.dot(@hole.center) }
+
+// A cross on a ground is bold, and any other is drawn with the outline's pen.
+fn Cross.arms(self, view: View) -> Part {
+  center = @hole.center
+  path = [point(@arm, @arm), point(@arm, -@arm)]
+    .map(reach => "M{view.coordinates(center - reach)} {view.coordinates(center + reach)}")
+    .join("")
+  match @ground {
+    some(disc) => Part {
+      bounds: view.bounds([center]).grown(view.scale * disc.radius),
+      markup: """
+        <path class="support" d="{path}" fill="none" stroke="{ink}" stroke-width="{number(0.3 * view.scale * @arm)}"/>
+
+        """,
+    }
+    none => Part {
+      bounds: view.bounds([center]).grown(view.scale * max(@arm, @hole.radius)),
+      markup: "<path class=\"support\" d=\"{path}\"/>\n",
+    }
+  }
 }
 
 // The disc is measured on the cake, and `extra` on the page.
@@ -128,34 +148,12 @@ fn filled(view: View, disc: Disc, extra: F64, color: Str) -> Part {
   }
 }
 
-fn bold_cross(view: View, disc: Disc) -> Part {
-  arm = cross_share * disc.radius
-  Part {
-    bounds: view.bounds([disc.center]).grown(view.scale * disc.radius),
-    markup: """
-      <path class="support" d="{view.cross(disc.center, arm)}" fill="none" stroke="{ink}" stroke-width="{number(0.3 * view.scale * arm)}"/>
-
-      """,
-  }
-}
-
-// Grounds may overlap, so all of their rims go first, and all of their crosses last.
-fn crosses_on(grounds: [Disc], view: View) -> List<Part> {
+// Grounds may overlap, so all of their rims go first, and all of the arms last.
+fn drawn_crosses(view: View, crosses: [Cross]) -> List<Part> {
+  grounds = crosses.filter_map(cross => cross.ground)
   grounds.map(disc => filled(view, disc, view.line_width() / 2.0, ink))
     + grounds.map(disc => filled(view, disc, 0.0, "white"))
-    + grounds.map(disc => bold_cross(view, disc))
-}
-
-// Returns a drawing of nothing but these supports of the tier.
-fn of_supports(view: View, tier: Tier, supports: [Support]) -> Diagram {
-  var drawing = Diagram { line_width: view.line_width() }
-  if tier.wedges {
-    drawing.wedge_supports = crosses_on(supports.map(each => ground(view, tier, each)), view)
-  } else {
-    drawing.supports = supports.map(each => support_mark(view, each))
-  }
-
-  drawing
+    + crosses.map(cross => cross.arms(view))
 }
 
 fn tinted_servings(view: View, division: Division) -> List<Part> {
@@ -188,57 +186,62 @@ fn outline_and_cuts(view: View, division: Division) -> List<Part> {
 }
 
 // Returns a badge for each of the tier's cuts, in order.
-fn place_badges(guide: Guide, tier: Int, view: View) -> List<Badge> {
-  (divisions, ordered) = (guide.tier(tier), guide.order.tiers[tier])
+fn place_badges(view: View, divisions: [Division], crosses: [Cross]) -> List<Badge> {
   badges.place(
     divisions.map(division => division.slab.top),
     divisions.flat_map(division => segments(division)),
-    ordered.supports.map(support => ground(view, ordered, support)),
+    crosses.map(cross => cross.kept_clear()),
     view.badge_radius / view.scale,
-    ordered.wedges,
+    divisions.any(division => division.slab.wedges),
   )
 }
 
-pub fn of_tier(guide: Guide, tier: Int, view: View) -> Diagram {
-  (divisions, ordered) = (guide.tier(tier), guide.order.tiers[tier])
-  placed = place_badges(guide, tier, view)
+// Draws these cakes without color. Their badges are numbered on from `first`.
+fn uncolored(
+  view: View,
+  cakes: [Division],
+  crosses: [Cross],
+  placed: [Badge],
+  first: Int,
+) -> Diagram {
   Diagram {
-    ..of_supports(view, ordered, ordered.supports),
+    lines: cakes.flat_map(division => outline_and_cuts(view, division)),
+    supports: drawn_crosses(view, crosses),
+    numbers: List.filled_by(placed.size, at => numbered(view, placed[at], "{first + at}")),
+    are_supports_on_top: crosses.any(cross => cross.ground is not none),
+    line_width: view.line_width(),
+  }
+}
+
+pub fn of_tier(guide: Guide, tier: Int, view: View) -> Diagram {
+  (divisions, crosses) = (guide.tier(tier), crosses_of(guide.order.tiers[tier], view))
+  Diagram {
+    ..uncolored(view, divisions, crosses, place_badges(view, divisions, crosses), 1),
     fills: divisions.flat_map(division => tinted_servings(view, division)),
-    lines: divisions.flat_map(division => outline_and_cuts(view, division)),
-    numbers: List.filled_by(placed.size, at => numbered(view, placed[at], "{at + 1}")),
   }
 }
 
 // Draws each of a tier's cakes by itself, at full size and without color, with its middle at the
 // origin. Each has paper of the given width and length around that, and its numbers stay on it.
 pub fn of_cakes(guide: Guide, tier: Int, badge_radius: F64, papers: [Point]) -> List<Diagram> {
-  ordered = guide.order.tiers[tier]
   full_size = View { center: point(0.0, 0.0), scale: 1.0, badge_radius }
-  placed = place_badges(guide, tier, full_size)
+  (divisions, crosses) = (guide.tier(tier), crosses_of(guide.order.tiers[tier], full_size))
+  placed = place_badges(full_size, divisions, crosses)
   var diagrams = List<Diagram>(), earlier_cuts = 0
-  for at, division in guide.tier(tier) {
+  for at, division in divisions {
     (outline, cuts) = (division.slab.top.outer, segments(division))
-    supports = ordered.supports.filter(each => geometry.encloses(outline, each.center()))
+    own_crosses = crosses.filter(cross => geometry.encloses(outline, cross.hole.center))
     middle = Bounds.of(outline).center()
-    own = badges.bring_onto(
+    own_badges = badges.bring_onto(
       Bounds { low: middle - papers[at].scale(0.5), high: middle + papers[at].scale(0.5) },
       copy placed[earlier_cuts..earlier_cuts + cuts.size],
       cuts,
-      supports.map(support => ground(full_size, ordered, support)),
+      own_crosses.map(cross => cross.kept_clear()),
       badge_radius,
     )
 
     view = View { ..full_size, center: point(-middle.x, middle.y) }
-    diagrams.push(Diagram {
-      ..of_supports(view, ordered, supports),
-      lines: outline_and_cuts(view, division),
-      numbers: List.filled_by(
-        own.size,
-        cut => numbered(view, own[cut], "{earlier_cuts + cut + 1}"),
-      ),
-    })
-
+    diagrams.push(uncolored(view, divisions[at..at + 1], own_crosses, own_badges, earlier_cuts + 1))
     earlier_cuts += cuts.size
   }
 
@@ -249,7 +252,7 @@ fn count_within(parts: [Part], area: Bounds) -> Int { parts.count(part => part.b
 
 // Returns how many parts of numbers and supports lie in this area of the page.
 pub fn Diagram.clutter(self, area: Bounds) -> Int {
-  count_within(@numbers, area) + count_within(@supports, area) + count_within(@wedge_supports, area)
+  count_within(@numbers, area) + count_within(@supports, area)
 }
 
 fn parts_within(parts: [Part], area: Bounds) -> List<Part> {
@@ -264,7 +267,7 @@ pub fn Diagram.within(self, area: Bounds) -> Diagram {
     lines: parts_within(@lines, reach),
     supports: parts_within(@supports, reach),
     numbers: parts_within(@numbers, reach),
-    wedge_supports: parts_within(@wedge_supports, reach),
+    are_supports_on_top: @are_supports_on_top,
     line_width: @line_width,
   }
 }
@@ -272,11 +275,18 @@ pub fn Diagram.within(self, area: Bounds) -> Diagram {
 fn joined(parts: [Part]) -> Html { "{parts.map(part => part.markup)}" }
 
 pub fn Diagram.markup(self) -> Html {
+  supports = joined(@supports)
+  (among_lines, on_top): (Html, Html) = if @are_supports_on_top {
+    ("", supports)
+  } else {
+    (supports, "")
+  }
+
   """
     <g class="tier" fill-rule="evenodd" text-anchor="middle" font-weight="bold">
     {joined(@fills)}<g fill="none" stroke="{ink}" stroke-width="{number(@line_width)}" stroke-linejoin="round">
-    {joined(@lines)}{joined(@supports)}</g>
-    {joined(@numbers)}{joined(@wedge_supports)}</g>
+    {joined(@lines)}{among_lines}</g>
+    {joined(@numbers)}{on_top}</g>
 
     """
 }
