@@ -1,9 +1,12 @@
 // Chooses the cuts that divide one slab into equal, compact servings.
 //
 // Each cut splits a piece into two that hold whole servings. Many cuts do that, so they're ranked
-// by a quick estimate. The best few are each followed to the end in haste, the winner is kept, and
-// its two sides are then searched in the same way. If that only just fails, a last search backs up
-// from each thin serving to try other cuts.
+// by a quick estimate, and three searches choose among them:
+// - The hasty search takes the first that it can, and seldom looks back.
+// - The careful search follows each of the best few to the end in haste, keeps the winner, and then
+//   searches its two sides in the same way.
+// - The dogged search runs if the careful one only just fails. It backs up from each thin serving
+//   to try other cuts.
 import parallel
 import ./geometry { Point }
 import ./knife { Cut }
@@ -31,36 +34,41 @@ const slant_surcharge = 0.35
 // The most ways of sharing a piece's servings between its two sides that are tried.
 const max_left_counts = 8
 
-// How many moves are followed to the end. It's less for a large piece, where each takes long.
-table breadth(count: Int) -> Int {
+// How many moves the hasty search tries before it settles for a thin serving.
+table hasty_breadth(count: Int) -> Int {
+  2    => 8
+  3    => 2
+  else => 1
+}
+
+// How many moves the careful search follows. It's less for a large piece, where each takes long.
+table careful_breadth(count: Int) -> Int {
   ..=40     => 64
   41..=150  => 32
   151..=600 => 8
   else      => 2
 }
 
-// How many moves a hasty search tries before it settles for a thin serving.
-table patience(count: Int) -> Int {
-  2    => 8
-  3    => 2
-  else => 1
-}
+// When even the best of those has a thin serving, this many times more are followed.
+const careful_widening = 4
 
-// When even the best draft has a thin serving, this many times more moves are followed.
-const persistence = 4
+// A careful draft with this few thin servings is a near miss, and is begun again this many times.
+const near_miss_thin_count = 2
+const careful_retries = 2
 
-// A first cut that passes close to a hole can doom the serving between them. So a layout with this
-// few thin servings is begun again in another direction, up to this many attempts in all.
-const near_miss = 2
-const max_attempts = 3
+// How many first cuts the dogged search follows. It may spend far longer on each than the careful
+// search does, and a refusal has to wait for them all, so it follows half as many.
+fn dogged_breadth(count: Int) -> Int { careful_breadth(count) / 2 }
 
-// The last search may look at this many pieces for each serving. Each side of a cut gets only a
-// part of the effort that's left, so that a hopeless side leaves some for other cuts.
-const effort_per_serving = 20
-const effort_parts = 3
+// It follows this many of them at a time, and stops at the first batch that gives a layout.
+const dogged_batch_size = 8
 
-// It follows this many first cuts at a time, and stops at the first batch that gives a layout.
-const batch_size = 8
+// Its effort is the number of pieces whose moves it may list, which is this many for each serving.
+const dogged_effort_per_serving = 20
+
+// One side of a cut may spend only the effort that's left divided by this, so that a hopeless side
+// leaves some for other cuts.
+const dogged_side_divisor = 3
 
 // Returns the cost of `count` equal servings with this perimeter and area in all. A square costs 1.
 // The cost rises steeply for a long or ragged shape, so that no one serving takes all the blame.
@@ -133,6 +141,11 @@ spec fn Draft.is_for(self, count: Int) -> Bool {
 
 fn Draft.rank(self) -> (Int, F64) { (@thin_count, @cost) }
 
+// An uncut cake that's too thin is no near miss, since there's nothing else to try.
+fn Draft.is_near_miss(self) -> Bool {
+  0 < @thin_count <= near_miss_thin_count and not @layout.cuts.is_empty()
+}
+
 fn serve(piece: Piece, thickness: F64) -> Draft {
   Draft {
     layout: Layout { cuts: [], servings: [piece] },
@@ -171,7 +184,7 @@ fn hasty_draft(task: Task, thickness: F64) -> Draft? {
 
   options = moves(task)
   var drafts = List<Draft>()
-  for move in options.first_items(patience(task.count)) {
+  for move in options.first_items(hasty_breadth(task.count)) {
     draft = follow(task, move, side => hasty_draft(side, thickness)) else continue
     if draft.thin_count == 0 { return draft }
     drafts.push(draft)
@@ -199,14 +212,31 @@ fn careful_draft(task: Task, thickness: F64, avoided: [Point]) -> Draft? {
 
   var options = moves(task)
   options.retain(move => not avoided.has(move.portion.parts.cut.line.along))
-  var winner = audition(task, options.first_items(breadth(task.count)), thickness)
+  var winner = audition(task, options.first_items(careful_breadth(task.count)), thickness)
   if not (winner is some((_, draft)) and draft.thin_count == 0) {
-    winner = audition(task, options.first_items(persistence * breadth(task.count)), thickness)
+    winner =
+      audition(task, options.first_items(careful_widening * careful_breadth(task.count)), thickness)
   }
 
   (move, hasty) = try winner
   careful = follow(task, move, side => careful_draft(side, thickness, [])) else return hasty
   if careful.rank() < hasty.rank() { careful } else { hasty }
+}
+
+// A first cut that passes close to a hole can doom the serving between them. So after a near miss,
+// the careful search starts in other directions, until a draft has no thin serving.
+fn careful_retry(task: Task, thickness: F64, take near_miss: Draft) -> Draft? {
+  claim if result is some(draft) { draft.is_for(task.count) }
+
+  var latest = near_miss, avoided = List<Point>()
+  for _ in 0..careful_retries {
+    avoided.push(latest.layout.cuts[0].line.along)
+    latest = try careful_draft(task, thickness, avoided)
+    if latest.thin_count == 0 { return latest }
+    if not latest.is_near_miss() { break }
+  }
+
+  none
 }
 
 // A neck can only be mended by a cut right through it, so a move that leaves one is nearly doomed.
@@ -216,8 +246,8 @@ fn leaves_neck(task: Task, move: Move, thickness: F64) -> Bool {
     or lifting.has_waist(move.portion.parts.right, thickness, serving_area)
 }
 
-// Tries one move after another until no serving is thin, or `effort` is spent. That counts the
-// pieces whose moves were listed, and a move that fails at once is free.
+// Tries one move after another until no serving is thin, or `effort` is spent. A move that fails at
+// once costs nothing, and so never ends the search.
 fn dogged_draft(task: Task, thickness: F64, edit effort: Int) -> Draft? {
   claim if result is some(draft) { draft.is_for(task.count) }
 
@@ -230,14 +260,7 @@ fn dogged_draft(task: Task, thickness: F64, edit effort: Int) -> Draft? {
   for move in moves(task) {
     if leaves_neck(task, move, thickness) { continue }
     before = effort
-    found = follow(task, move, side => {
-      var allowance = effort / effort_parts
-      effort -= allowance
-      draft = dogged_draft(side, thickness, edit allowance)
-      effort += allowance
-      draft
-    })
-
+    found = follow(task, move, side => dogged_side(side, thickness, edit effort))
     if found is not none { return found }
     if effort < before and effort <= 0 { break }
   }
@@ -245,14 +268,25 @@ fn dogged_draft(task: Task, thickness: F64, edit effort: Int) -> Draft? {
   none
 }
 
+// Divides one side of a cut within its allowance, and takes what that cost out of `effort`.
+fn dogged_side(side: Task, thickness: F64, edit effort: Int) -> Draft? {
+  claim if result is some(draft) { draft.is_for(side.count) }
+
+  allowance = effort / dogged_side_divisor
+  var unspent = allowance
+  draft = dogged_draft(side, thickness, edit unspent)
+  effort -= allowance - unspent
+  draft
+}
+
 // Follows the most promising first cuts doggedly.
-fn last_resort(task: Task, thickness: F64) -> Draft? {
+fn dogged_search(task: Task, thickness: F64) -> Draft? {
   claim if result is some(draft) { draft.is_for(task.count) }
 
   options = moves(task).filter(move => not leaves_neck(task, move, thickness))
-  for batch in options.first_items(breadth(task.count) / 2).chunks(batch_size) {
+  for batch in options.first_items(dogged_breadth(task.count)).chunks(dogged_batch_size) {
     drafts = parallel.map(batch, move => follow(task, move, side => {
-      var effort = effort_per_serving * side.count
+      var effort = dogged_effort_per_serving * side.count
       dogged_draft(side, thickness, edit effort)
     }))
 
@@ -270,14 +304,10 @@ pub fn find(top: Piece, count: Int, thickness: F64) -> Layout? {
   }
 
   task = Task { piece: top, count, grain: geometry.heading(0.0) }
-  var tried = List<Point>()
-  for _ in 0..max_attempts {
-    draft = careful_draft(task, thickness, tried) else break
-    if draft.thin_count == 0 { return draft.layout }
-    if draft.thin_count > near_miss { break }
-    tried.push((try draft.layout.cuts.first()).line.along)
-  }
+  first = try careful_draft(task, thickness, [])
+  if first.thin_count == 0 { return first.layout }
+  if not first.is_near_miss() { return none }
 
-  was_near_miss = not tried.is_empty()
-  if was_near_miss { (try last_resort(task, thickness)).layout } else { none }
+  rescued = try (careful_retry(task, thickness, first) else dogged_search(task, thickness))
+  rescued.layout
 }

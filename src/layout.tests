@@ -45,7 +45,7 @@ test "every shape is divided into equal, compact servings" {
 test "a wide 3 is cut, though its likeliest first cuts all leave a neck" {
   set_time_limit(120s)
   top = outlines.cakes(:numeral(Numeral { digits: "3", length: 22.2, width: 25 }))[0]
-  draft = last_resort(Task { piece: top, count: 24, grain: geometry.heading(0.0) }, 20.0)
+  draft = dogged_search(Task { piece: top, count: 24, grain: geometry.heading(0.0) }, 20.0)
     else panic("there's room")
   expect draft.layout.servings.size == 24
   expect draft.layout.servings.all(serving => lifting.can_lift(serving, 20.0))
