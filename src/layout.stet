@@ -240,10 +240,11 @@ fn careful_retry(task: Task, thickness: F64, take near_miss: Draft) -> Draft? {
 }
 
 // A neck can only be mended by a cut right through it, so a move that leaves one is nearly doomed.
-fn leaves_neck(task: Task, move: Move, thickness: F64) -> Bool {
-  serving_area = task.piece.area() / F64(task.count)
-  lifting.has_waist(move.portion.parts.left, thickness, serving_area)
-    or lifting.has_waist(move.portion.parts.right, thickness, serving_area)
+// Each side is still to be divided, so a neck counts if more than one serving's tip hangs by it.
+fn leaves_neck_in_outline(task: Task, move: Move, thickness: F64) -> Bool {
+  tip = lifting.tip_area_share * (task.piece.area() / F64(task.count))
+  lifting.has_neck_in_outline(move.portion.parts.left.outer, thickness, tip)
+    or lifting.has_neck_in_outline(move.portion.parts.right.outer, thickness, tip)
 }
 
 // Tries one move after another until no serving is thin, or `effort` is spent. A move that fails at
@@ -258,7 +259,7 @@ fn dogged_draft(task: Task, thickness: F64, edit effort: Int) -> Draft? {
 
   effort -= 1
   for move in moves(task) {
-    if leaves_neck(task, move, thickness) { continue }
+    if leaves_neck_in_outline(task, move, thickness) { continue }
     before = effort
     found = follow(task, move, side => dogged_side(side, thickness, edit effort))
     if found is not none { return found }
@@ -283,7 +284,7 @@ fn dogged_side(side: Task, thickness: F64, edit effort: Int) -> Draft? {
 fn dogged_search(task: Task, thickness: F64) -> Draft? {
   claim if result is some(draft) { draft.is_for(task.count) }
 
-  options = moves(task).filter(move => not leaves_neck(task, move, thickness))
+  options = moves(task).filter(move => not leaves_neck_in_outline(task, move, thickness))
   for batch in options.first_items(dogged_breadth(task.count)).chunks(dogged_batch_size) {
     drafts = parallel.map(batch, move => follow(task, move, side => {
       var effort = dogged_effort_per_serving * side.count

@@ -1,24 +1,26 @@
 // Whether a serving is thick enough to lift. It needs a core as wide as the least thickness, and no
-// neck narrower than that, where it would break. Nor may it have a loose flap, or any bit that
-// hangs by a thread.
+// weak neck.
+//
+// A neck is a narrow place with cake on each side. It lies in the outline, or straight across a
+// hole, or along a tear from hole to hole, which `walls` finds. The less that hangs by a neck, the
+// narrower it may be, so there are three limits on its width.
 import ./geometry { Bounds, Point, point }
 import ./knife { Line }
 import ./piece { Piece }
 import ./walls
 
-// A narrow place counts as a neck if more than this share of the serving hangs on each side of it.
-// Less than that is a tip or a corner.
-const tip_share = 0.1
+// Only a tip, with up to this share of the serving, may hang by less than the least thickness.
+pub const tip_area_share = 0.1
 
-// A smaller part is still a flap if it's over this share of the serving, and hangs by less than
+// A tip with over this share of the serving is a flap, whose neck has to be at least this share of
+// the least thickness.
+const flap_area_share = 0.05
+const flap_neck_share = 0.25
+
+// Only a crumb, with up to this share of the serving, may hang by a thread. That's a neck of under
 // this share of the least thickness.
-const flap_share = 0.05
-const hinge_share = 0.25
-
-// A thread is this share of the least thickness, and only a crumb, with this share of the serving,
-// may hang by one.
-const thread_share = 0.1
-const crumb_share = 0.003
+const crumb_area_share = 0.003
+const thread_neck_share = 0.1
 
 // The search for a core may miss one that has less than this much room to spare, in millimetres.
 const core_precision = 0.05
@@ -60,7 +62,7 @@ pub fn find_core(piece: Piece, diameter: F64) -> Point? {
 
 // Looks for a gap narrower than `thickness` between an inward corner and another edge, with more
 // area than `tip` on each side. A convex ring has none.
-fn is_pinched(ring: [Point], thickness: F64, tip: F64) -> Bool {
+pub fn has_neck_in_outline(ring: [Point], thickness: F64, tip: F64) -> Bool {
   whole = geometry.area(ring)
   for at, corner in ring {
     previous = ring[(at + ring.size - 1) % ring.size]
@@ -82,14 +84,8 @@ fn is_pinched(ring: [Point], thickness: F64, tip: F64) -> Bool {
   false
 }
 
-// Whether a piece that's still to be divided has a neck in its outer ring, with more on each side
-// than the tip of one serving.
-pub fn has_waist(piece: Piece, thickness: F64, serving_area: F64) -> Bool {
-  is_pinched(piece.outer, thickness, tip_share * serving_area)
-}
-
 // Looks for a straight neck that's made of the walls on two sides of a hole.
-fn is_perforated(piece: Piece, thickness: F64, tip: F64) -> Bool {
+fn has_neck_across_hole(piece: Piece, thickness: F64, tip: F64) -> Bool {
   if piece.holes.is_empty() { return false }
   perimeter = piece.perimeter()
   for hole in piece.holes {
@@ -110,21 +106,21 @@ fn is_perforated(piece: Piece, thickness: F64, tip: F64) -> Bool {
 
 // Looks for a bit that's joined on in theory, and would fall off on a plate.
 fn hangs_by_thread(piece: Piece, thread: F64) -> Bool {
-  crumb = crumb_share * piece.area()
-  is_pinched(piece.outer, thread, crumb) or walls.can_crumble(piece, thread, crumb)
+  crumb = crumb_area_share * piece.area()
+  has_neck_in_outline(piece.outer, thread, crumb) or walls.can_crumble(piece, thread, crumb)
 }
 
 // Looks for a neck that's narrower than `width`, with over this share of the piece on each side.
-fn has_neck(piece: Piece, width: F64, share: F64) -> Bool {
+fn has_neck_anywhere(piece: Piece, width: F64, share: F64) -> Bool {
   tip = share * piece.area()
-  is_pinched(piece.outer, width, tip)
-    or is_perforated(piece, width, tip)
+  has_neck_in_outline(piece.outer, width, tip)
+    or has_neck_across_hole(piece, width, tip)
     or walls.can_tear(piece, width, tip)
 }
 
 pub fn can_lift(piece: Piece, thickness: F64) -> Bool {
   find_core(piece, thickness) is not none
-    and not has_neck(piece, thickness, tip_share)
-    and not has_neck(piece, hinge_share * thickness, flap_share)
-    and not hangs_by_thread(piece, thread_share * thickness)
+    and not has_neck_anywhere(piece, thickness, tip_area_share)
+    and not has_neck_anywhere(piece, flap_neck_share * thickness, flap_area_share)
+    and not hangs_by_thread(piece, thread_neck_share * thickness)
 }
