@@ -4,7 +4,7 @@
 // A bridge is a straight line through cake, at a place where two edges come closest. A break is a
 // chain of bridges, from hole to hole, that ends on the ring where it began, and so parts the
 // serving.
-import ./paper { Spot, Stroke, Tint, distance }
+import ./readback { Spot, Stroke, Tint, distance }
 
 // A spot on a ring. `along` counts edges from the ring's start, so 2.5 is halfway along the third.
 data Place { ring: Int, along: F64, spot: Spot }
@@ -28,7 +28,7 @@ fn tidied(tint: Tint) -> Tint {
     }
 
     kept.push(ring[0])
-    rings.push(if (paper.signed_area(kept) > 0.0) == (at == 0) { kept } else { kept.reversed() })
+    rings.push(if (readback.signed_area(kept) > 0.0) == (at == 0) { kept } else { kept.reversed() })
   }
 
   Tint { rings }
@@ -39,7 +39,7 @@ fn is_nearest(tint: Tint, place: Place, other: Spot) -> Bool {
   sides = tint.rings[place.ring].size - 1
   (x, y) = place.spot
   [place.along.ceil() - 1.0, place.along.floor() + 1.0].all(along => {
-    next = tint.rings[place.ring][paper.whole(along).floor_mod(sides)]
+    next = tint.rings[place.ring][readback.whole(along).floor_mod(sides)]
     toward = (next.0 - x) * (other.0 - x) + (next.1 - y) * (other.1 - y)
     toward <= 0.001 * distance(next, place.spot) * distance(other, place.spot)
   })
@@ -50,7 +50,7 @@ fn bridges(tint: Tint, limit: F64) -> List<Bridge> {
   edges = tint.edges()
   var sides = List<(Place, Stroke)>()
   for ring, corners in tint.rings {
-    for at, side in paper.joining(corners) {
+    for at, side in readback.joining(corners) {
       sides.push((Place { ring, along: F64(at), spot: side.from }, side))
     }
   }
@@ -64,7 +64,7 @@ fn bridges(tint: Tint, limit: F64) -> List<Bridge> {
       to = Place { ring: start.ring, along, spot: span.to }
       if is_nearest(tint, from, to.spot)
           and is_nearest(tint, to, from.spot)
-          and [0.1, 0.3, 0.5, 0.7, 0.9].all(share => paper.surround(edges, span.at(share))) {
+          and [0.1, 0.3, 0.5, 0.7, 0.9].all(share => readback.surround(edges, span.at(share))) {
         found.append([Bridge { from, to }, Bridge { from: to, to: from }])
       }
     }
@@ -79,17 +79,17 @@ fn area_within(tint: Tint, chain: [Bridge]) -> F64 {
   for at, bridge in chain {
     (ring, next) = (tint.rings[bridge.to.ring], chain[(at + 1) % chain.size].from)
     sides = ring.size - 1
-    last = paper.whole(next.along) + if next.along < bridge.to.along { sides } else { 0 }
+    last = readback.whole(next.along) + if next.along < bridge.to.along { sides } else { 0 }
     path.append([bridge.from.spot, bridge.to.spot])
-    for corner in paper.whole(bridge.to.along) + 1..last + 1 { path.push(ring[corner % sides]) }
+    for corner in readback.whole(bridge.to.along) + 1..last + 1 { path.push(ring[corner % sides]) }
   }
 
   path.push(path[0])
-  var area = paper.signed_area(path)
+  var area = readback.signed_area(path)
   for at, hole in tint.rings {
     is_untouched = at > 0 and chain.all(bridge => bridge.to.ring != at)
-    if is_untouched and paper.surround(paper.joining(path), hole[0]) {
-      area -= paper.signed_area(hole).abs()
+    if is_untouched and readback.surround(readback.joining(path), hole[0]) {
+      area -= readback.signed_area(hole).abs()
     }
   }
 

@@ -1,5 +1,5 @@
 import ./order { Order, Support, Tier }
-import ./paper
+import ./readback
 import ./samples { outline, round_tier, wedge_tier }
 import ./sight
 
@@ -35,10 +35,10 @@ test "a crowded card is printed larger" {
 test "a cut's number isn't printed over a thin dowel's cross" {
   dowel = Support { x: 0, y: 0, diameter: 0.5 }
   three = Tier { outline: outline(3, 40, 31), height: 7, supports: [dowel] }
-  [panel] = paper.read(draw(Guide(Order { guests: 55, tiers: [three] }), :pt))
+  [panel] = readback.read(draw(Guide(Order { guests: 55, tiers: [three] }), :pt))
     else panic("there's one tier")
   expect panel.labels.all(label => {
-    paper.distance(label.disc.center, panel.crosses[0]) > label.disc.radius
+    readback.distance(label.disc.center, panel.crosses[0]) > label.disc.radius
   })
 }
 

@@ -1,5 +1,5 @@
 import ./order { Numeral, Order, Support, Tier }
-import ./paper
+import ./readback
 import ./samples { numeral_tier, round_tier }
 
 const half_size = View { center: point(100.0, 100.0), scale: 0.5, badge_radius: 2.0 }
@@ -33,7 +33,7 @@ test "an area of the page keeps just the parts that reach it" {
 fn reach_of_numbers(guide: Guide, length: F64) -> F64 {
   [_, second] =
     of_cakes(guide, 0, 4.0, List.filled(2, point(190.0, length))) else panic("there are two digits")
-  labels = paper.read(second.markup().text())[0].labels
+  labels = readback.read(second.markup().text())[0].labels
   expect labels.size == guide.divisions[1].layout.cuts.size
   labels.map(label => label.disc.center.1.abs() + 4.0).max() else panic("there are cuts")
 }

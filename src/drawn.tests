@@ -258,7 +258,7 @@ test "a guide's sheets are its template and its card, on any paper" (
   others: Sketches,
   guests: Party,
   min_thickness: Thickness,
-  stock: Paper,
+  paper: Paper,
 ) {
   set_time_limit(480s)
   tiers =
@@ -266,7 +266,7 @@ test "a guide's sheets are its template and its card, on any paper" (
 
   // The widest tolerance leaves the fewest orders with no guide to print.
   order = Order { guests, tiers, tolerance_percent: 100, min_thickness }
-  printing.check(Guide(order), stock) catch Refusal(reason) { check_refusal(order, reason) }
+  printing.check(Guide(order), paper) catch Refusal(reason) { check_refusal(order, reason) }
 }
 
 type Wedges = Int where 1 <= it <= 150
@@ -277,7 +277,7 @@ test "each support among wedges can be seen, on the template, the card and the s
   sketch: Sketch,
   hub: Hub,
   guests: Wedges,
-  stock: Paper,
+  paper: Paper,
 ) {
   set_time_limit(120s)
   var tier = sketch.wedge_tier(1, 0.5)
@@ -286,5 +286,5 @@ test "each support among wedges can be seen, on the template, the card and the s
   order = Order { guests, tiers: [tier], tolerance_percent: 100, min_thickness: 0.1 }
   guide = Guide(order) catch Refusal(_) { return }
   promises.check_marks(guide)
-  printing.check(guide, stock)
+  printing.check(guide, paper)
 }

@@ -1,6 +1,6 @@
 import random
 import ./breaks
-import ./paper { Tint }
+import ./readback { Tint }
 import ./samples { block, frame, horseshoe, rectangle, ring }
 
 // Two 40 mm squares, joined by a bar of this width.

@@ -3,7 +3,7 @@
 import ./card
 import ./guide { Guide }
 import ./order { Order, Support, Tier }
-import ./paper { PrintedTier, Spot, Stroke }
+import ./readback { PrintedTier, Spot, Stroke }
 import ./samples { numeral_tier, outline, round_tier, wedge_tier }
 import ./sheets
 import ./sight
@@ -11,7 +11,7 @@ import ./taping { PrintedSheet, Taped, is_inside, is_same, minus, plus }
 import ./template
 import ./tiling { Paper }
 
-table size_of(stock: Paper) -> Spot {
+table size_of(paper: Paper) -> Spot {
   :a4     => (210.0, 297.0)
   :a3     => (297.0, 420.0)
   :letter => (215.9, 279.4)
@@ -30,10 +30,10 @@ fn windows_for(length: F64, window: F64) -> Int {
 
 // Returns each of a tier's cakes by itself, as the template has it.
 fn cakes(tier_svg: Str) -> List<PrintedTier> {
-  whole = paper.read(tier_svg)[0]
+  whole = readback.read(tier_svg)[0]
   tier_svg.lines().filter(line => line.contains(`class="outline"`)).map(line => {
-    edges = paper.parts(line).flat_map(ring => paper.joining(ring))
-    box = paper.span(edges)
+    edges = readback.parts(line).flat_map(ring => readback.joining(ring))
+    box = readback.span(edges)
     PrintedTier {
       outline: edges,
       cuts: whole.cuts.filter(cut => is_inside(cut.at(0.5), box, 0.0)),
@@ -44,7 +44,7 @@ fn cakes(tier_svg: Str) -> List<PrintedTier> {
 }
 
 fn is_near_window(stroke: Stroke, window: Stroke) -> Bool {
-  box = paper.span([stroke, Stroke { from: stroke.to, to: stroke.from }])
+  box = readback.span([stroke, Stroke { from: stroke.to, to: stroke.from }])
   box.from.0 <= window.to.0
     and window.from.0 <= box.to.0
     and box.from.1 <= window.to.1
@@ -122,7 +122,9 @@ fn check_numbers(taped: [Taped], views: [PrintedTier]) {
       expect radius.is_near(wanted.labels[at].disc.radius, 0.001)
       expect wanted.cuts[at].gap(label.marks) < 0.01
       expect wanted.cuts.all(cut => cut == wanted.cuts[at] or cut.gap(center) > radius)
-      expect printed.all(it => it == label or paper.distance(it.disc.center, center) > 2.0 * radius)
+      expect printed.all(
+        it => it == label or readback.distance(it.disc.center, center) > 2.0 * radius
+      )
       expect is_same(center, wanted.labels[at].disc.center)
         or not views.any(view => is_inside(view.labels[at].disc.center, window, radius))
       if is_inside(center, window, radius) { whole.add(label.text) }
@@ -142,22 +144,22 @@ fn check_numbers(taped: [Taped], views: [PrintedTier]) {
 
 // Returns each box that a dotted line runs all the way around.
 fn cut_outs(sheet: PrintedSheet) -> List<Stroke> {
-  sheet.trims.filter(trim => trim.size == 5).map(trim => paper.span(paper.joining(trim)))
+  sheet.trims.filter(trim => trim.size == 5).map(trim => readback.span(readback.joining(trim)))
 }
 
 fn colors(panel: PrintedTier) -> List<Stroke> {
-  panel.tints.map(tint => paper.span(tint.edges())) + dots(panel.labels.map(label => label.foot))
+  panel.tints.map(tint => readback.span(tint.edges())) + dots(panel.labels.map(label => label.foot))
 }
 
 // A6 panels are whole and apart on their sheets, each inside a line of its own size.
-fn check_small_panels(panels: [PrintedTier], printed: [PrintedSheet], stock: Paper) {
-  groups = panels.chunks(if stock is :a3 { 4 } else { 2 }).list()
+fn check_small_panels(panels: [PrintedTier], printed: [PrintedSheet], paper: Paper) {
+  groups = panels.chunks(if paper is :a3 { 4 } else { 2 }).list()
   expect printed.size == groups.size
   for place, sheet in printed {
     boxes = cut_outs(sheet)
     expect sheet.marks.is_empty()
     expect sheet.drawings.size == groups[place].size and boxes.size == groups[place].size
-    is_turned = stock is not :a3 and boxes.size == 2
+    is_turned = paper is not :a3 and boxes.size == 2
     for at, box in boxes {
       expect is_same(
         minus(box.to, box.from),
@@ -177,15 +179,15 @@ fn check_small_panels(panels: [PrintedTier], printed: [PrintedSheet], stock: Pap
 }
 
 // The sheets have each of the card's panels at its size, with its colored shapes and its numbers.
-fn check_card(card_svg: Str, printed: [PrintedSheet], stock: Paper) {
-  zoom = paper.page(card_svg).zoom
-  var panels = paper.read(card_svg)
+fn check_card(card_svg: Str, printed: [PrintedSheet], paper: Paper) {
+  zoom = readback.page(card_svg).zoom
+  var panels = readback.read(card_svg)
   for at, edit panel in panels {
     panel = taping.moved(panel, ((x, y)) => (zoom * (x - 105.0 * F64(at)), zoom * y))
   }
 
   if zoom == 1.0 {
-    check_small_panels(panels, printed, stock)
+    check_small_panels(panels, printed, paper)
     return
   }
 
@@ -215,14 +217,14 @@ fn check_crosses(html: Str) {
   }
 }
 
-fn printed_sheets(guide: Guide, stock: Paper) -> List<PrintedSheet> {
-  taping.read(sheets.draw(guide, :en, stock).html)
+fn printed_sheets(guide: Guide, paper: Paper) -> List<PrintedSheet> {
+  taping.read(sheets.draw(guide, :en, paper).html)
 }
 
-pub fn check(guide: Guide, stock: Paper) {
-  printout = sheets.draw(guide, :en, stock)
+pub fn check(guide: Guide, paper: Paper) {
+  printout = sheets.draw(guide, :en, paper)
   printed = taping.read(printout.html)
-  size = size_of(stock)
+  size = size_of(paper)
   expect printout.html.contains("@page \{ size: {size.0}mm {size.1}mm; margin: 0 }")
   for at, sheet in printed {
     expect sheet.label.from == (10.0, 10.0) and is_same(sheet.label.to, (size.0 - 10.0, 25.0))
@@ -242,15 +244,15 @@ pub fn check(guide: Guide, stock: Paper) {
       }
 
       taped = taping.tape(printed[used..])
-      check_numbers(taped, check_taped(taped, name, cake, paper.span(cake.outline)))
+      check_numbers(taped, check_taped(taped, name, cake, readback.span(cake.outline)))
       expect taped.all(each => each.sheet.drawings[0].tints.is_empty())
       used += taped.size
     }
   }
 
-  expect used == printout.template_sheets and used == stock.template_sheets(guide.order)
+  expect used == printout.template_sheets and used == paper.template_sheets(guide.order)
   expect used + printout.card_sheets == printed.size
-  check_card(card.draw(guide, :en), printed[used..], stock)
+  check_card(card.draw(guide, :en), printed[used..], paper)
   if guide.order.tiers.all(tier => tier.wedges) { check_crosses(printout.html) }
 }
 
@@ -258,7 +260,7 @@ const wedding_json: [u8] = embed "../examples/wedding.json"
 
 test "the wedding's sheets are its template, on any paper" {
   guide = Guide(order.read(wedding_json))
-  for stock in Paper.all { check(guide, stock) }
+  for paper in Paper.all { check(guide, paper) }
 }
 
 test "each digit has its own sheets, numbers and supports, turned or not" {
@@ -273,13 +275,13 @@ test "each digit has its own sheets, numbers and supports, turned or not" {
   }
 
   guide = Guide(Order { guests: 20, tiers: [tier] })
-  for stock in Paper.all { check(guide, stock) }
+  for paper in Paper.all { check(guide, paper) }
 }
 
 test "the sheets show a tier's wedges, with the seams through their middle" {
   tiers = [wedge_tier(15, 10), wedge_tier(30, 10, [Support { x: 0, y: 0, diameter: 1.2 }])]
   guide = Guide(Order { guests: 35, tiers })
-  for stock in Paper.all { check(guide, stock) }
+  for paper in Paper.all { check(guide, paper) }
 }
 
 test "sheets that the cake doesn't reach still join the others" {
@@ -297,8 +299,8 @@ test "the marks keep off the numbers and the supports" {
     drawing = sheet.drawings[0]
     expect sheet.marks.size == 2 and drawing.crosses.size == 2
     for mark in sheet.marks {
-      expect drawing.crosses.all(cross => paper.distance(cross, mark) > 5.0 + 3.0)
-      expect drawing.labels.all(label => paper.distance(label.disc.center, mark) > 4.0 + 3.0)
+      expect drawing.crosses.all(cross => readback.distance(cross, mark) > 5.0 + 3.0)
+      expect drawing.labels.all(label => readback.distance(label.disc.center, mark) > 4.0 + 3.0)
     }
   }
 }
@@ -306,7 +308,7 @@ test "the marks keep off the numbers and the supports" {
 test "A6 panels go two to a sheet, or four on A3" {
   count = each(1..=5)
   guide = Guide(Order { guests: 2 * count, tiers: List.filled(count, round_tier(10, 5)) })
-  for stock in Paper.all { check(guide, stock) }
+  for paper in Paper.all { check(guide, paper) }
 }
 
 test "a card that has grown is spread over sheets, with none of its panels shrunk" {
@@ -317,6 +319,6 @@ test "a card that has grown is spread over sheets, with none of its panels shrun
   }
 
   guide = Guide(Order { guests: 115, tiers: [round_tier(10, 5), long], tolerance_percent: 50 })
-  expect paper.page(card.draw(guide, :en)).zoom > 2.0
-  for stock in Paper.all { check(guide, stock) }
+  expect readback.page(card.draw(guide, :en)).zoom > 2.0
+  for paper in Paper.all { check(guide, paper) }
 }

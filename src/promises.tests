@@ -4,7 +4,7 @@ import ./breaks
 import ./card
 import ./guide { Guide }
 import ./order { Length, Offset, Order, Support, Tier }
-import ./paper { Disc, Page, PrintedTier, Stroke }
+import ./readback { Disc, Page, PrintedTier, Stroke }
 import ./samples { Shape, outline, round_tier, wedge_tier }
 import ./sight
 import ./template
@@ -19,9 +19,9 @@ pub fn in_millimetres(length: Offset) -> F64 { F64(length.units) / 10.0 }
 
 // Tries each tenth of a millimetre of the cut.
 fn runs_through(cut: Stroke, edges: [Stroke]) -> Bool {
-  steps = paper.whole(10.0 * cut.length()) + 1
+  steps = readback.whole(10.0 * cut.length()) + 1
   List.filled_by(steps, step => cut.at((F64(step) + 0.5) / F64(steps))).any(spot => {
-    paper.surround(edges, spot) and edges.all(edge => edge.gap(spot) > 0.01)
+    readback.surround(edges, spot) and edges.all(edge => edge.gap(spot) > 0.01)
   })
 }
 
@@ -33,12 +33,12 @@ fn check_tints(tier: PrintedTier, thickness: F64) {
   fair_share = flooded.sum(patch => patch.area) / F64(tier.tints.size)
   patches = flooded.filter(patch => patch.area > crumb * fair_share)
   shapes = tier.tints.map(tint => tint.edges())
-  expect patches.all(patch => shapes.count(edges => paper.surround(edges, patch.spot)) == 1)
+  expect patches.all(patch => shapes.count(edges => readback.surround(edges, patch.spot)) == 1)
 
   lines = tier.cuts + tier.outline
   for edges in shapes {
     expect edges.all(edge => lines.any(line => line.gap(edge.from) + line.gap(edge.to) < 0.01))
-    own = patches.filter(patch => paper.surround(edges, patch.spot))
+    own = patches.filter(patch => readback.surround(edges, patch.spot))
     expect own.any(patch => patch.has_core)
 
     // The grid also parts a piece where it's narrower than a cell. It's whole if no cut is to
@@ -49,7 +49,7 @@ fn check_tints(tier: PrintedTier, thickness: F64) {
 
 // Returns the circles that were ordered, as they lie on the template.
 fn circles(tier: Tier, printed: PrintedTier) -> List<Disc> {
-  middle = paper.span(printed.outline).at(0.5)
+  middle = readback.span(printed.outline).at(0.5)
   var discs = tier.supports.map(support => Disc {
     center: (middle.0 + in_millimetres(support.x), middle.1 - in_millimetres(support.y)),
     radius: in_millimetres(support.diameter) / 2.0,
@@ -96,9 +96,9 @@ fn check_wedges(tier: PrintedTier) {
   count = tier.tints.size
   expect tier.cuts.size == if count == 1 { 0 } else { count }
 
-  box = paper.span(tier.outline)
+  box = readback.span(tier.outline)
   (middle, radius) = (box.at(0.5), (box.to.0 - box.from.0) / 2.0)
-  outer = tier.outline.filter(side => paper.distance(side.from, middle) > radius - 0.002)
+  outer = tier.outline.filter(side => readback.distance(side.from, middle) > radius - 0.002)
   for at, cut in tier.cuts {
     angle = tau * F64(at) / F64(count)
     ray = Stroke {
@@ -106,7 +106,7 @@ fn check_wedges(tier: PrintedTier) {
       to: (middle.0 + 2.0 * radius * angle.sin(), middle.1 - 2.0 * radius * angle.cos()),
     }
 
-    expect paper.distance(cut.from, middle) < 0.01 and ray.gap(cut.to) < 0.01
+    expect readback.distance(cut.from, middle) < 0.01 and ray.gap(cut.to) < 0.01
     expect outer.any(side => side.gap(cut.to) < 0.01)
   }
 
@@ -128,12 +128,12 @@ fn check_numbers(tier: PrintedTier) {
   for at, label in tier.labels {
     Disc { center, radius } = label.disc
     named = tier.cuts[at]
-    expect named.gap(label.marks) < 0.01 and paper.distance(label.marks, center) < 4.0 * radius
-    expect [named.from, named.to].any(end => paper.distance(end, center) > radius)
+    expect named.gap(label.marks) < 0.01 and readback.distance(label.marks, center) < 4.0 * radius
+    expect [named.from, named.to].any(end => readback.distance(end, center) > radius)
     expect tier.cuts.all(cut => cut == named or cut.gap(center) > radius)
-    expect tier.crosses.all(cross => paper.distance(cross, center) > radius)
+    expect tier.crosses.all(cross => readback.distance(cross, center) > radius)
     expect tier.labels[..at].all(other => {
-      paper.distance(other.disc.center, center) >= other.disc.radius + radius
+      readback.distance(other.disc.center, center) >= other.disc.radius + radius
     })
 
     // The digits are white, so they have to be on the disc. In Helvetica each is 0.56 of the font
@@ -141,7 +141,7 @@ fn check_numbers(tier: PrintedTier) {
     half_width = 0.28 * label.font_size * F64(label.text.size)
     for x in [label.foot.0 - half_width, label.foot.0 + half_width] {
       for y in [label.foot.1, label.foot.1 - 0.7 * label.font_size] {
-        expect paper.distance((x, y), center) < radius
+        expect readback.distance((x, y), center) < radius
       }
     }
   }
@@ -154,7 +154,7 @@ fn check_full_size(tier: Tier, printed: PrintedTier) {
     :numeral(numeral) => (numeral.length, numeral.width, numeral.digits.size)
   }
 
-  box = paper.span(printed.outline)
+  box = readback.span(printed.outline)
   expect (box.to.1 - box.from.1).is_near(in_millimetres(length), 0.01)
   if width is some(each) {
     row = F64(count) * in_millimetres(each) + F64(count - 1) * 0.08 * in_millimetres(length)
@@ -167,8 +167,8 @@ fn check_supports(tier: Tier, printed: PrintedTier) {
   expect printed.crosses.size == tier.supports.size
   for at, disc in circles(tier, printed)[..tier.supports.size] {
     Disc { center, radius } = disc
-    expect paper.distance(printed.crosses[at], center) < 0.01
-    expect not paper.surround(printed.outline, center)
+    expect readback.distance(printed.crosses[at], center) < 0.01
+    expect not readback.surround(printed.outline, center)
     expect printed.outline.all(edge => edge.gap(center) > 0.99 * radius)
     expect printed.outline.count(edge => edge.gap(center) < radius) >= 16
   }
@@ -176,16 +176,16 @@ fn check_supports(tier: Tier, printed: PrintedTier) {
 
 // The customer can see each support's cross among the wedges, and its ground hides no number.
 fn check_crosses(order: Order, svg: Str) {
-  (tiers, grounds) = (paper.read(svg), sight.grounds(svg))
+  (tiers, grounds) = (readback.read(svg), sight.grounds(svg))
   for at, crosses in sight.crosses(svg) {
     for label in tiers[at].labels {
       Disc { center, radius } = label.disc
-      expect grounds[at].all(each => paper.distance(each.center, center) > each.radius + radius)
+      expect grounds[at].all(each => readback.distance(each.center, center) > each.radius + radius)
     }
 
     expect crosses.size == order.tiers[at].supports.size
     if order.tiers[at].wedges {
-      expect crosses.all(cross => cross.is_visible(paper.page(svg).zoom))
+      expect crosses.all(cross => cross.is_visible(readback.page(svg).zoom))
     }
   }
 }
@@ -194,7 +194,7 @@ fn check_crosses(order: Order, svg: Str) {
 fn check_page(page: Page, tiers: [PrintedTier]) {
   var boxes = List<Stroke>()
   for tier in tiers {
-    box = paper.span(tier.outline + tier.labels.flat_map(label => label.disc.diagonals()))
+    box = readback.span(tier.outline + tier.labels.flat_map(label => label.disc.diagonals()))
     expect 0.0 < box.from.0 and box.to.0 < page.extent.0
     expect 0.0 < box.from.1 and box.to.1 < page.extent.1
     expect boxes.all(earlier => earlier.to.0 < box.from.0 or earlier.to.1 < box.from.1)
@@ -204,11 +204,11 @@ fn check_page(page: Page, tiers: [PrintedTier]) {
 
 // The card's outline, cuts and crosses are the template's, scaled down.
 fn check_card(large: PrintedTier, small: PrintedTier) {
-  (big, little) = (paper.span(large.outline), paper.span(small.outline))
+  (big, little) = (readback.span(large.outline), readback.span(small.outline))
   scale = little.length() / big.length()
   for (spots, copies) in [
-    (paper.ends(large.cuts), paper.ends(small.cuts)),
-    (paper.ends(large.outline), paper.ends(small.outline)),
+    (readback.ends(large.cuts), readback.ends(small.cuts)),
+    (readback.ends(large.outline), readback.ends(small.outline)),
     (large.crosses, small.crosses),
   ] {
     expect copies.size == spots.size
@@ -236,18 +236,18 @@ fn check_words(order: Order, card_svg: Str, panels: [PrintedTier]) {
 pub fn check_marks(guide: Guide) {
   for svg in [template.draw(guide, :pt), card.draw(guide, :pt)] {
     check_crosses(guide.order, svg)
-    for tier in paper.read(svg) { check_numbers(tier) }
+    for tier in readback.read(svg) { check_numbers(tier) }
   }
 }
 
 pub fn check(order: Order) {
   guide = Guide(order)
   (template_svg, card_svg) = (template.draw(guide, :pt), card.draw(guide, :pt))
-  (tiers, panels) = (paper.read(template_svg), paper.read(card_svg))
+  (tiers, panels) = (readback.read(template_svg), readback.read(card_svg))
   expect tiers.size == order.tiers.size and panels.size == order.tiers.size
-  expect paper.page(template_svg).zoom == 1.0
-  check_page(paper.page(template_svg), tiers)
-  check_page(paper.page(card_svg), panels)
+  expect readback.page(template_svg).zoom == 1.0
+  check_page(readback.page(template_svg), tiers)
+  check_page(readback.page(card_svg), panels)
   check_words(order, card_svg, panels)
   check_servings(order, tiers)
   check_crosses(order, template_svg)
@@ -324,7 +324,7 @@ test "a serving with a wall that's thinner than the grid is still one piece" {
 }
 
 test "a cut that runs through a serving is told from one along its edge" {
-  square = paper.joining([(0.0, 0.0), (9.0, 0.0), (9.0, 9.0), (0.0, 9.0), (0.0, 0.0)])
+  square = readback.joining([(0.0, 0.0), (9.0, 0.0), (9.0, 9.0), (0.0, 9.0), (0.0, 0.0)])
   expect runs_through(Stroke { from: (-5.0, 8.9), to: (20.0, 8.9) }, square)
   expect not runs_through(Stroke { from: (-5.0, 9.0), to: (20.0, 9.0) }, square)
 }
@@ -364,14 +364,14 @@ test "the numbers of many slim wedges each sit on their own cut" {
   guests = each(40, 70, 100, 101, 150, 300)
   guide = Guide(Order { guests, tiers: [wedge_tier(each(20, 100), 10)], min_thickness: 0.1 })
   for svg in [template.draw(guide, :pt), card.draw(guide, :pt)] {
-    [tier] = paper.read(svg) else panic("there's one tier")
+    [tier] = readback.read(svg) else panic("there's one tier")
     check_wedges(tier)
     check_numbers(tier)
     expect tier.labels.all(label => label.marks == label.disc.center)
-    expect tier.labels[0].disc.radius * paper.page(svg).zoom >= 1.0
+    expect tier.labels[0].disc.radius * readback.page(svg).zoom >= 1.0
   }
 
-  expect (paper.page(card.draw(guide, :pt)).zoom > 1.0) == (guests > 101)
+  expect (readback.page(card.draw(guide, :pt)).zoom > 1.0) == (guests > 101)
 }
 
 test "a cross can be seen on a tiny cake, on a card that has grown, and in a row of dowels" {
@@ -406,7 +406,7 @@ test "a number that a dowel crowds off a slim wedge's cut stays close to it" {
 
 test "no serving of a small 3 has a flap that would snap off" {
   guide = Guide(Order { guests: 11, tiers: [Tier { outline: outline(3, 18, none), height: 6 }] })
-  for serving in paper.read(template.draw(guide, :pt))[0].tints {
+  for serving in readback.read(template.draw(guide, :pt))[0].tints {
     expect breaks.find(serving, 5.0).all(neck => neck.share <= 0.05)
   }
 }

@@ -1,6 +1,6 @@
 // A model of the customer's eyes. It reads a tier's shapes in the order that they're painted, to
 // find what's on top at a spot. It calls none of the program.
-import ./paper { Disc, Spot, Stroke }
+import ./readback { Disc, Spot, Stroke }
 
 type Paint = light | dark | cross
 type Shape = disc(Disc) | area(List<Stroke>) | lines(List<Stroke>, width: F64)
@@ -12,8 +12,8 @@ pub data Cross { width: F64, is_clear: Bool }
 
 fn Shape.covers(self, spot: Spot) -> Bool {
   match self {
-    :disc(disc) => paper.distance(disc.center, spot) <= disc.radius
-    :area(edges) => paper.surround(edges, spot)
+    :disc(disc) => readback.distance(disc.center, spot) <= disc.radius
+    :area(edges) => readback.surround(edges, spot)
     :lines(all, width) => all.any(line => line.gap(spot) <= width / 2.0)
   }
 }
@@ -32,13 +32,13 @@ fn coats(tier_svg: Str) -> List<Coat> {
     depth += line.count("<g ") - line.count("</g>")
     if depth == 0 { break }
     styled = if line.contains("stroke-width") { line } else { tier_svg }
-    width = paper.attribute(styled, "stroke-width")
+    width = readback.attribute(styled, "stroke-width")
     if line.starts_with("<circle") {
-      center = (paper.attribute(line, "cx"), paper.attribute(line, "cy"))
-      radius = paper.attribute(line, "r")
+      center = (readback.attribute(line, "cx"), readback.attribute(line, "cy"))
+      radius = readback.attribute(line, "r")
       all.push(Coat { shape: :disc(Disc { center, radius }), paint: fill_of(line) })
     } else if line.starts_with("<path") {
-      edges = paper.parts(line).flat_map(part => paper.joining(part))
+      edges = readback.parts(line).flat_map(part => readback.joining(part))
       all.push(
         if line.contains(`class="support"`) {
           Coat { shape: :lines(edges, width), paint: :cross }
@@ -65,7 +65,7 @@ fn paint_at(all: [Coat], spot: Spot) -> Paint {
 
 // Looks at a grid of spots over the square that the × spans. Its arms are the grid's diagonals.
 fn look_at(arms: [Stroke], all: [Coat]) -> Cross {
-  box = paper.span(arms + arms.map(arm => Stroke { from: arm.to, to: arm.from }))
+  box = readback.span(arms + arms.map(arm => Stroke { from: arm.to, to: arm.from }))
   var is_clear = true
   for row in 0..=12 {
     for column in 0..=12 {

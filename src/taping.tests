@@ -1,6 +1,6 @@
 // A model of the baker, who has only the printed sheets and tapes them together by their marks. It
 // calls none of the program.
-import ./paper { Disc, Label, PrintedTier, Spot, Stroke }
+import ./readback { Disc, Label, PrintedTier, Spot, Stroke }
 
 // Everything is measured in millimetres from the sheet's top left corner. A box is given by its
 // diagonal. The drawings are whole, though only what's in the window is printed.
@@ -22,7 +22,7 @@ pub fn plus(a: Spot, b: Spot) -> Spot { (a.0 + b.0, a.1 + b.1) }
 pub fn minus(a: Spot, b: Spot) -> Spot { (a.0 - b.0, a.1 - b.1) }
 
 // The pages are rounded to a thousandth of a millimetre.
-pub fn is_same(a: Spot, b: Spot) -> Bool { paper.distance(a, b) < 0.01 }
+pub fn is_same(a: Spot, b: Spot) -> Bool { readback.distance(a, b) < 0.01 }
 
 // Whether the spot is in the box, by at least this much.
 pub fn is_inside(spot: Spot, box: Stroke, room: F64) -> Bool {
@@ -32,12 +32,14 @@ pub fn is_inside(spot: Spot, box: Stroke, room: F64) -> Bool {
 
 // Returns the drawing with each spot moved. The move may turn and enlarge it.
 pub fn moved(drawing: PrintedTier, move: fn(Spot) -> Spot) -> PrintedTier {
-  zoom = paper.distance(move((0.0, 0.0)), move((1.0, 0.0)))
+  zoom = readback.distance(move((0.0, 0.0)), move((1.0, 0.0)))
   PrintedTier {
     outline: drawing.outline.map(stroke => stroke.moved(move)),
     cuts: drawing.cuts.map(stroke => stroke.moved(move)),
     crosses: drawing.crosses.map(move),
-    tints: drawing.tints.map(tint => paper.Tint { rings: tint.rings.map(ring => ring.map(move)) }),
+    tints: drawing.tints.map(tint => readback.Tint {
+      rings: tint.rings.map(ring => ring.map(move)),
+    }),
     labels: drawing.labels.map(label => Label {
       text: label.text,
       foot: move(label.foot),
@@ -75,7 +77,7 @@ fn transformed(start: Spot, all: [(Text, List<F64>)]) -> Spot {
 
 fn drawing(group: Str) -> PrintedTier {
   all = steps(group.cut('"').0)
-  [tier] = paper.read(group) else panic("a drawing is of one tier")
+  [tier] = readback.read(group) else panic("a drawing is of one tier")
   moved(tier, spot => transformed(spot, all))
 }
 
@@ -84,18 +86,23 @@ fn clip_around(svg: Str, text: Str) -> Stroke {
   (before, some(_)) = svg.cut_text(text) else panic("the sheet has {text}")
   id = (before.split_text(`clip-path="url(#`).last() else panic("it's clipped")).cut(')').0
   (_, some(box)) = svg.cut_text("<clipPath id=\"{id}\">") else panic("the sheet has its clip")
-  from = (paper.attribute(box, "x"), paper.attribute(box, "y"))
-  Stroke { from, to: plus(from, (paper.attribute(box, "width"), paper.attribute(box, "height"))) }
+  from = (readback.attribute(box, "x"), readback.attribute(box, "y"))
+  Stroke {
+    from,
+    to: plus(from, (readback.attribute(box, "width"), readback.attribute(box, "height"))),
+  }
 }
 
 fn paths(svg: Str, class: Str) -> List<List<Spot>> {
-  svg.lines().filter(line => line.contains("class=\"{class}\"")).flat_map(line => paper.parts(line))
+  svg.lines()
+    .filter(line => line.contains("class=\"{class}\""))
+    .flat_map(line => readback.parts(line))
 }
 
 fn text_of(line: Str) -> Text? { Text(try (try line.strip_suffix("</text>")).cut('>').1) }
 
 fn sheet(svg: Str) -> PrintedSheet {
-  page = paper.page(svg.lines()[0])
+  page = readback.page(svg.lines()[0])
   if page.zoom != 1.0 { panic("a unit of a sheet is a millimetre") }
   PrintedSheet {
     size: page.extent,
@@ -103,7 +110,7 @@ fn sheet(svg: Str) -> PrintedSheet {
     words: svg.cut_text(`class="drawing"`).0.lines().filter_map(line => text_of(line)),
     window: clip_around(svg, `class="drawing"`),
     drawings: svg.split_text(`class="drawing" transform="`).list()[1..].map(each => drawing(each)),
-    marks: paths(svg, "mark").map(corners => paper.span(paper.joining(corners)).at(0.5)),
+    marks: paths(svg, "mark").map(corners => readback.span(readback.joining(corners)).at(0.5)),
     trims: paths(svg, "trim"),
   }
 }
@@ -132,7 +139,8 @@ fn join(earlier: Taped, side: Side, next: PrintedSheet) -> Spot {
   [first, second] = earlier.sheet.marks_on(side) else panic("an overlap has two marks")
   [one, other] =
     next.marks_on(if side is :right { :left } else { :top }) else panic("so has its other sheet")
-  expect is_same(minus(second, first), minus(other, one)) and paper.distance(first, second) > 50.0
+  expect is_same(minus(second, first), minus(other, one))
+    and readback.distance(first, second) > 50.0
   expect earlier.sheet.trims.any(trim => {
     line = Stroke { from: trim[0], to: trim[1] }
     line.gap(first) < 0.01 and line.gap(second) < 0.01
