@@ -44,7 +44,7 @@ fn cakes(tier_svg: Str) -> List<PrintedTier> {
 }
 
 fn is_near_window(stroke: Stroke, window: Stroke) -> Bool {
-  box = readback.span([stroke, Stroke { from: stroke.to, to: stroke.from }])
+  box = readback.span([stroke])
   box.from.0 <= window.to.0
     and window.from.0 <= box.to.0
     and box.from.1 <= window.to.1

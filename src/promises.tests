@@ -194,7 +194,7 @@ fn check_crosses(order: Order, svg: Str) {
 fn check_page(page: Page, tiers: [PrintedTier]) {
   var boxes = List<Stroke>()
   for tier in tiers {
-    box = readback.span(tier.outline + tier.labels.flat_map(label => label.disc.diagonals()))
+    box = readback.span(tier.outline + tier.labels.map(label => label.disc.diagonal()))
     expect 0.0 < box.from.0 and box.to.0 < page.extent.0
     expect 0.0 < box.from.1 and box.to.1 < page.extent.1
     expect boxes.all(earlier => earlier.to.0 < box.from.0 or earlier.to.1 < box.from.1)

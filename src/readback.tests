@@ -118,18 +118,18 @@ pub fn Stroke.gap(self, to: Spot) -> F64 { distance(@nearest(to), to) }
 
 pub fn ends(all: [Stroke]) -> List<Spot> { all.flat_map(stroke => [stroke.from, stroke.to]) }
 
-// Returns the diagonal of the square around the disc, in both directions.
-pub fn Disc.diagonals(self) -> List<Stroke> {
+// Returns the diagonal of the square around the disc.
+pub fn Disc.diagonal(self) -> Stroke {
   (x, y) = @center
-  joining([(x - @radius, y - @radius), (x + @radius, y + @radius), (x - @radius, y - @radius)])
+  Stroke { from: (x - @radius, y - @radius), to: (x + @radius, y + @radius) }
 }
 
-// Returns the corners of the box around the strokes.
+// Returns the diagonal of the box around the strokes.
 pub fn span(all: [Stroke]) -> Stroke {
   var box = Stroke { from: all[0].from, to: all[0].from }
-  for stroke in all {
-    box.from = (min(box.from.0, stroke.from.0), min(box.from.1, stroke.from.1))
-    box.to = (max(box.to.0, stroke.from.0), max(box.to.1, stroke.from.1))
+  for (x, y) in ends(all) {
+    box.from = (min(box.from.0, x), min(box.from.1, y))
+    box.to = (max(box.to.0, x), max(box.to.1, y))
   }
 
   box
@@ -229,7 +229,7 @@ fn walls(all: [Stroke]) -> List<Bool> {
 fn margins(all: [Stroke], reach: F64) -> List<Bool> {
   var marks = List.filled(grid * grid, false)
   for stroke in all {
-    box = span([stroke, Stroke { from: stroke.to, to: stroke.from }])
+    box = span([stroke])
     for y in max(0, whole(box.from.1 - reach))..min(grid, whole(box.to.1 + reach) + 1) {
       for x in max(0, whole(box.from.0 - reach))..min(grid, whole(box.to.0 + reach) + 1) {
         at = y * grid + x

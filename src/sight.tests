@@ -65,7 +65,7 @@ fn paint_at(all: [Coat], spot: Spot) -> Paint {
 
 // Looks at a grid of spots over the square that the × spans. Its arms are the grid's diagonals.
 fn look_at(arms: [Stroke], all: [Coat]) -> Cross {
-  box = readback.span(arms + arms.map(arm => Stroke { from: arm.to, to: arm.from }))
+  box = readback.span(arms)
   var is_clear = true
   for row in 0..=12 {
     for column in 0..=12 {
