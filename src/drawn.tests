@@ -285,6 +285,6 @@ test "each support among wedges can be seen, on the template, the card and the s
   tier.supports.push(Support { x: 0, y: 0, diameter: hub })
   order = Order { guests, tiers: [tier], tolerance_percent: 100, min_thickness: 0.1 }
   guide = Guide(order) catch Refusal(_) { return }
-  promises.check_marks(guide)
+  promises.check_crosses_and_numbers(guide)
   printing.check(guide, paper)
 }

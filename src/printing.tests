@@ -37,7 +37,7 @@ fn cakes(tier_svg: Str) -> List<PrintedTier> {
     PrintedTier {
       outline: edges,
       cuts: whole.cuts.filter(cut => is_inside(cut.at(0.5), box, 0.0)),
-      labels: whole.labels.filter(label => is_inside(label.marks, box, 0.0)),
+      labels: whole.labels.filter(label => is_inside(label.target, box, 0.0)),
       crosses: whole.crosses.filter(cross => is_inside(cross, box, 0.0)),
     }
   })
@@ -110,7 +110,7 @@ fn check_taped(taped: [Taped], name: Str, original: PrintedTier, box: Stroke) ->
 
 // Each number is whole on some sheet, at its size, and names the cut that it does on the template.
 // It stands where it does there, unless no sheet would have shown that whole.
-fn check_numbers(taped: [Taped], views: [PrintedTier]) {
+fn check_numbers_on_sheets(taped: [Taped], views: [PrintedTier]) {
   window = taped[0].sheet.window
   var whole = Set<Text>()
   for place, each in taped {
@@ -120,7 +120,7 @@ fn check_numbers(taped: [Taped], views: [PrintedTier]) {
       at = wanted.labels.find_where(it => it.text == label.text) else panic("it's this cake's")
       (center, radius) = (label.disc.center, label.disc.radius)
       expect radius.is_near(wanted.labels[at].disc.radius, 0.001)
-      expect wanted.cuts[at].gap(label.marks) < 0.01
+      expect wanted.cuts[at].gap(label.target) < 0.01
       expect wanted.cuts.all(cut => cut == wanted.cuts[at] or cut.gap(center) > radius)
       expect printed.all(
         it => it == label or readback.distance(it.disc.center, center) > 2.0 * radius
@@ -179,7 +179,7 @@ fn check_small_panels(panels: [PrintedTier], printed: [PrintedSheet], paper: Pap
 }
 
 // The sheets have each of the card's panels at its size, with its colored shapes and its numbers.
-fn check_card(card_svg: Str, printed: [PrintedSheet], paper: Paper) {
+fn check_card_on_sheets(card_svg: Str, printed: [PrintedSheet], paper: Paper) {
   zoom = readback.page(card_svg).zoom
   var panels = readback.read(card_svg)
   for at, edit panel in panels {
@@ -209,7 +209,7 @@ fn check_card(card_svg: Str, printed: [PrintedSheet], paper: Paper) {
 }
 
 // Every cross on the sheets can be seen, whether it's on a cake or on the card.
-fn check_crosses(html: Str) {
+fn check_crosses_on_sheets(html: Str) {
   for drawing in html.split_text(`class="drawing"`).list()[1..] {
     (_, some(rest)) = drawing.cut_text("scale(") else panic("a drawing has a scale")
     zoom = rest.cut(')').0.to_float() else panic("a scale is a number")
@@ -244,7 +244,7 @@ pub fn check(guide: Guide, paper: Paper) {
       }
 
       taped = taping.tape(printed[used..])
-      check_numbers(taped, check_taped(taped, name, cake, readback.span(cake.outline)))
+      check_numbers_on_sheets(taped, check_taped(taped, name, cake, readback.span(cake.outline)))
       expect taped.all(each => each.sheet.drawings[0].tints.is_empty())
       used += taped.size
     }
@@ -252,8 +252,8 @@ pub fn check(guide: Guide, paper: Paper) {
 
   expect used == printout.template_sheets and used == paper.template_sheets(guide.order)
   expect used + printout.card_sheets == printed.size
-  check_card(card.draw(guide, :en), printed[used..], paper)
-  if guide.order.tiers.all(tier => tier.wedges) { check_crosses(printout.html) }
+  check_card_on_sheets(card.draw(guide, :en), printed[used..], paper)
+  if guide.order.tiers.all(tier => tier.wedges) { check_crosses_on_sheets(printout.html) }
 }
 
 const wedding_json: [u8] = embed "../examples/wedding.json"

@@ -83,7 +83,7 @@ fn check_servings(order: Order, tiers: [PrintedTier]) {
 }
 
 // Each cut starts and ends at the cake's edge or at a cut with a lower number.
-fn check_order(tier: PrintedTier) {
+fn check_cutting_order(tier: PrintedTier) {
   for at, cut in tier.cuts {
     made = tier.outline + tier.cuts[..at]
     expect [cut.from, cut.to].all(end => made.any(stroke => stroke.gap(end) < 0.01))
@@ -123,12 +123,12 @@ fn check_wedges(tier: PrintedTier) {
 // The numbers run from 1, and each sits on the cut that it names, or points at it from close by. It
 // doesn't hide the whole of that cut, no other cut runs under it, and no other number covers it.
 // Nor does it cover the middle of a support's cross.
-fn check_numbers(tier: PrintedTier) {
+fn check_numbers_name_cuts(tier: PrintedTier) {
   expect tier.labels.map(label => label.text) == List.filled_by(tier.cuts.size, at => "{at + 1}")
   for at, label in tier.labels {
     Disc { center, radius } = label.disc
     named = tier.cuts[at]
-    expect named.gap(label.marks) < 0.01 and readback.distance(label.marks, center) < 4.0 * radius
+    expect named.gap(label.target) < 0.01 and readback.distance(label.target, center) < 4.0 * radius
     expect [named.from, named.to].any(end => readback.distance(end, center) > radius)
     expect tier.cuts.all(cut => cut == named or cut.gap(center) > radius)
     expect tier.crosses.all(cross => readback.distance(cross, center) > radius)
@@ -175,7 +175,7 @@ fn check_supports(tier: Tier, printed: PrintedTier) {
 }
 
 // The customer can see each support's cross among the wedges, and its ground hides no number.
-fn check_crosses(order: Order, svg: Str) {
+fn check_crosses_show(order: Order, svg: Str) {
   (tiers, grounds) = (readback.read(svg), sight.grounds(svg))
   for at, crosses in sight.crosses(svg) {
     for label in tiers[at].labels {
@@ -203,7 +203,7 @@ fn check_page(page: Page, tiers: [PrintedTier]) {
 }
 
 // The card's outline, cuts and crosses are the template's, scaled down.
-fn check_card(large: PrintedTier, small: PrintedTier) {
+fn check_card_matches_template(large: PrintedTier, small: PrintedTier) {
   (big, little) = (readback.span(large.outline), readback.span(small.outline))
   scale = little.length() / big.length()
   for (spots, copies) in [
@@ -233,10 +233,10 @@ fn check_words(order: Order, card_svg: Str, panels: [PrintedTier]) {
 }
 
 // Checks just the crosses and the numbers, which mustn't hide each other.
-pub fn check_marks(guide: Guide) {
+pub fn check_crosses_and_numbers(guide: Guide) {
   for svg in [template.draw(guide, :pt), card.draw(guide, :pt)] {
-    check_crosses(guide.order, svg)
-    for tier in readback.read(svg) { check_numbers(tier) }
+    check_crosses_show(guide.order, svg)
+    for tier in readback.read(svg) { check_numbers_name_cuts(tier) }
   }
 }
 
@@ -250,15 +250,15 @@ pub fn check(order: Order) {
   check_page(readback.page(card_svg), panels)
   check_words(order, card_svg, panels)
   check_servings(order, tiers)
-  check_crosses(order, template_svg)
-  check_crosses(order, card_svg)
+  check_crosses_show(order, template_svg)
+  check_crosses_show(order, card_svg)
   for at, tier in tiers {
-    if order.tiers[at].wedges { check_wedges(tier) } else { check_order(tier) }
-    check_numbers(tier)
-    check_numbers(panels[at])
+    if order.tiers[at].wedges { check_wedges(tier) } else { check_cutting_order(tier) }
+    check_numbers_name_cuts(tier)
+    check_numbers_name_cuts(panels[at])
     check_full_size(order.tiers[at], tier)
     check_supports(order.tiers[at], tier)
-    check_card(tier, panels[at])
+    check_card_matches_template(tier, panels[at])
   }
 }
 
@@ -366,8 +366,8 @@ test "the numbers of many slim wedges each sit on their own cut" {
   for svg in [template.draw(guide, :pt), card.draw(guide, :pt)] {
     [tier] = readback.read(svg) else panic("there's one tier")
     check_wedges(tier)
-    check_numbers(tier)
-    expect tier.labels.all(label => label.marks == label.disc.center)
+    check_numbers_name_cuts(tier)
+    expect tier.labels.all(label => label.target == label.disc.center)
     expect tier.labels[0].disc.radius * readback.page(svg).zoom >= 1.0
   }
 
@@ -394,14 +394,19 @@ test "a cross can be seen on a tiny cake, on a card that has grown, and in a row
   supports = places.map(((x, y, width)) => Support { x, y, diameter: width })
   order = Order { guests, tiers: [wedge_tier(diameter, 10, supports)], min_thickness: 0.1 }
   for svg in [template.draw(Guide(order), :pt), card.draw(Guide(order), :pt)] {
-    check_crosses(order, svg)
+    check_crosses_show(order, svg)
   }
 }
 
 test "a number that a dowel crowds off a slim wedge's cut stays close to it" {
   supports: List<Support> = [Support { x: 0, y: 3.42, diameter: 0.5 }]
   tiers = [wedge_tier(11.04, 3, supports)]
-  check_marks(Guide(Order { guests: 61, tiers, tolerance_percent: 100, min_thickness: 0.1 }))
+  check_crosses_and_numbers(Guide(Order {
+    guests: 61,
+    tiers,
+    tolerance_percent: 100,
+    min_thickness: 0.1,
+  }))
 }
 
 test "no serving of a small 3 has a flap that would snap off" {

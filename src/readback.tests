@@ -5,9 +5,9 @@ pub type Spot = (F64, F64)
 pub data Stroke { from: Spot, to: Spot }
 pub data Disc { center: Spot, radius: F64 }
 
-// A cut's number, with the middle of its baseline, and the disc that it's printed on. It marks
-// the disc's center, or the tip of the disc's pointer if there is one.
-pub data Label { text: Text, foot: Spot, font_size: F64, disc: Disc, marks: Spot }
+// A cut's number, with the middle of its baseline, and the disc that it's printed on. Its target
+// is the disc's center, or the tip of the disc's pointer if there is one.
+pub data Label { text: Text, foot: Spot, font_size: F64, disc: Disc, target: Spot }
 
 // A colored shape. Its first ring is its outside, and any others are holes.
 pub data Tint { rings: List<List<Spot>> }
@@ -68,7 +68,7 @@ fn label(lines: [Str]) -> Label {
     foot: (attribute(text, "x"), attribute(text, "y")),
     font_size: attribute(text, "font-size"),
     disc: Disc { center, radius: attribute(circle, "r") },
-    marks: if before.contains(`class="pointer"`) { tip_of(before, center) } else { center },
+    target: if before.contains(`class="pointer"`) { tip_of(before, center) } else { center },
   }
 }
 

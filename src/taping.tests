@@ -45,7 +45,7 @@ pub fn moved(drawing: PrintedTier, move: fn(Spot) -> Spot) -> PrintedTier {
       foot: move(label.foot),
       font_size: zoom * label.font_size,
       disc: Disc { center: move(label.disc.center), radius: zoom * label.disc.radius },
-      marks: move(label.marks),
+      target: move(label.target),
     }),
   }
 }

@@ -76,7 +76,7 @@ fn cuts_through(center: Point, radius: F64, count: Int) -> Int {
   })
 }
 
-fn check_wedges(holes: Holes, count: Count) {
+fn check_whole_or_parted(holes: Holes, count: Count) {
   top = cake(
     holes.map(((x, y, width)) => (halves(x), halves(y), halves(width)))
   ) catch MisplacedSupport(_) {
@@ -101,14 +101,14 @@ test "wedges are whole and lose nothing, or else two cuts cross a hole" (
   holes: Holes,
   count: Count,
 ) {
-  check_wedges(holes, count)
+  check_whole_or_parted(holes, count)
 }
 
 test "the same goes for each hole around the middle" {
   for x in -3..=3 {
     for y in -3..=3 {
       for width in [1, 2, 4] {
-        for count in [2, 3, 4, 7, 8, 12] { check_wedges([(x, y, width)], count) }
+        for count in [2, 3, 4, 7, 8, 12] { check_whole_or_parted([(x, y, width)], count) }
       }
     }
   }
