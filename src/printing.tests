@@ -1,10 +1,8 @@
 // Tapes printed sheets together as the baker would, and checks that they're the template and
-// the card again.
+// the card again. The orders come from sheets.tests and drawn.tests.
 import ./card
 import ./guide { Guide }
-import ./order { Order, Support, Tier }
 import ./readback { PrintedTier, Spot, Stroke }
-import ./samples { numeral_tier, outline, round_tier, wedge_tier }
 import ./sheets
 import ./sight
 import ./taping { PrintedSheet, Taped, is_inside, is_same, minus, plus }
@@ -217,10 +215,6 @@ fn check_crosses_on_sheets(html: Str) {
   }
 }
 
-fn printed_sheets(guide: Guide, paper: Paper) -> List<PrintedSheet> {
-  taping.read(sheets.draw(guide, :en, paper).html)
-}
-
 pub fn check(guide: Guide, paper: Paper) {
   printout = sheets.draw(guide, :en, paper)
   printed = taping.read(printout.html)
@@ -254,71 +248,4 @@ pub fn check(guide: Guide, paper: Paper) {
   expect used + printout.card_sheets == printed.size
   check_card_on_sheets(card.draw(guide, :en), printed[used..], paper)
   if guide.order.tiers.all(tier => tier.wedges) { check_crosses_on_sheets(printout.html) }
-}
-
-const wedding_json: [u8] = embed "../examples/wedding.json"
-
-test "the wedding's sheets are its template, on any paper" {
-  guide = Guide(order.read(wedding_json))
-  for paper in Paper.all { check(guide, paper) }
-}
-
-test "each digit has its own sheets, numbers and supports, turned or not" {
-  supports: List<Support> = [
-    Support { x: -13, y: 0, diameter: 1 },
-    Support { x: 14, y: 15, diameter: 1 },
-  ]
-  tier = Tier {
-    outline: :numeral(order.Numeral { digits: "15", length: 35, width: 24 }),
-    height: 6,
-    supports,
-  }
-
-  guide = Guide(Order { guests: 20, tiers: [tier] })
-  for paper in Paper.all { check(guide, paper) }
-}
-
-test "the sheets show a tier's wedges, with the seams through their middle" {
-  tiers = [wedge_tier(15, 10), wedge_tier(30, 10, [Support { x: 0, y: 0, diameter: 1.2 }])]
-  guide = Guide(Order { guests: 35, tiers })
-  for paper in Paper.all { check(guide, paper) }
-}
-
-test "sheets that the cake doesn't reach still join the others" {
-  check(Guide(Order { guests: 6, tiers: [round_tier(109, 5)] }), :a4)
-}
-
-test "the marks keep off the numbers and the supports" {
-  // The seam runs down the middle of the cake, along its first cut and over both dowels.
-  supports: List<Support> = [
-    Support { x: 0, y: 11, diameter: 1 },
-    Support { x: 0, y: -11, diameter: 1 },
-  ]
-  guide = Guide(Order { guests: 16, tiers: [Tier { ..round_tier(25, 5), supports }] })
-  for sheet in printed_sheets(guide, :a4)[..2] {
-    drawing = sheet.drawings[0]
-    expect sheet.marks.size == 2 and drawing.crosses.size == 2
-    for mark in sheet.marks {
-      expect drawing.crosses.all(cross => readback.distance(cross, mark) > 5.0 + 3.0)
-      expect drawing.labels.all(label => readback.distance(label.disc.center, mark) > 4.0 + 3.0)
-    }
-  }
-}
-
-test "A6 panels go two to a sheet, or four on A3" {
-  count = each(1..=5)
-  guide = Guide(Order { guests: 2 * count, tiers: List.filled(count, round_tier(10, 5)) })
-  for paper in Paper.all { check(guide, paper) }
-}
-
-test "a card that has grown is spread over sheets, with none of its panels shrunk" {
-  set_time_limit(120s)
-  long = Tier {
-    outline: :numeral(order.Numeral { digits: "1111111", length: 20, width: 17 }),
-    height: 5,
-  }
-
-  guide = Guide(Order { guests: 115, tiers: [round_tier(10, 5), long], tolerance_percent: 50 })
-  expect readback.page(card.draw(guide, :en)).zoom > 2.0
-  for paper in Paper.all { check(guide, paper) }
 }

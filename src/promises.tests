@@ -1,11 +1,11 @@
 // Follows printed guides as a customer would, and checks the rules in NOTES.md on what that gives.
+// The orders come from fixed.tests and drawn.tests.
 import math { tau }
 import ./breaks
 import ./card
 import ./guide { Guide }
-import ./order { Length, Offset, Order, Support, Tier }
+import ./order { Offset, Order, Tier }
 import ./readback { Disc, Page, PrintedTier, Stroke }
-import ./samples { Shape, outline, round_tier, wedge_tier }
 import ./sight
 import ./template
 
@@ -92,7 +92,7 @@ fn check_cutting_order(tier: PrintedTier) {
 
 // There's a cut for each wedge, from the middle to the edge. They're evenly spaced, from the top of
 // the page and clockwise, and every guest gets an equal stretch of the outer edge.
-fn check_wedges(tier: PrintedTier) {
+pub fn check_wedges(tier: PrintedTier) {
   count = tier.tints.size
   expect tier.cuts.size == if count == 1 { 0 } else { count }
 
@@ -123,7 +123,7 @@ fn check_wedges(tier: PrintedTier) {
 // The numbers run from 1, and each sits on the cut that it names, or points at it from close by. It
 // doesn't hide the whole of that cut, no other cut runs under it, and no other number covers it.
 // Nor does it cover the middle of a support's cross.
-fn check_numbers_name_cuts(tier: PrintedTier) {
+pub fn check_numbers_name_cuts(tier: PrintedTier) {
   expect tier.labels.map(label => label.text) == List.filled_by(tier.cuts.size, at => "{at + 1}")
   for at, label in tier.labels {
     Disc { center, radius } = label.disc
@@ -175,7 +175,7 @@ fn check_supports(tier: Tier, printed: PrintedTier) {
 }
 
 // The customer can see each support's cross among the wedges, and its ground hides no number.
-fn check_crosses_show(order: Order, svg: Str) {
+pub fn check_crosses_show(order: Order, svg: Str) {
   (tiers, grounds) = (readback.read(svg), sight.grounds(svg))
   for at, crosses in sight.crosses(svg) {
     for label in tiers[at].labels {
@@ -262,161 +262,8 @@ pub fn check(order: Order) {
   }
 }
 
-test "each shape gives what its guide promises" {
-  set_time_limit(120s)
-  tier = Tier { outline: outline(each(0..=11), 32, none), height: 7 }
-  check(Order { guests: each(1, 3, 23), tiers: [tier], tolerance_percent: 0.1 })
-}
-
-test "the examples give what their guides promise" {
-  check(order.read(each(heart_json, fifteen_json, wedding_json)))
-}
-
-const heart_json: [u8] = embed "../examples/heart.json"
-const fifteen_json: [u8] = embed "../examples/fifteen.json"
-const wedding_json: [u8] = embed "../examples/wedding.json"
-
-fn with_dowel(shape: Shape, length: Length, x: Offset, y: Offset) -> Tier {
-  Tier {
-    outline: outline(shape, length, none),
-    height: 5,
-    supports: [Support { x, y, diameter: 1.2 }],
-  }
-}
-
-test "a support by the edge doesn't cut a corner off its serving" {
-  one = Tier { outline: outline(1, 15, none), height: 5 }
-  check(Order { guests: 15, tiers: [with_dowel(7, 15.63, 3, 0), one], tolerance_percent: 25 })
-}
-
-test "the servings around a wide pillar are equal on the real cake" {
-  pillar = Support { x: 0, y: 2, diameter: 12 }
-  heart = Tier { outline: outline(10, 24, none), height: 7, supports: [pillar] }
-  check(Order { guests: 21, tiers: [heart], tolerance_percent: 0.1 })
-}
-
-test "a heart's numbers keep off its four dowels" {
-  set_time_limit(120s)
-  places: List<(Offset, Offset)> = [(5, 5), (5, -5), (-5, 5), (-5, -5)]
-  supports = places.map(((x, y)) => Support { x, y, diameter: 0.8 })
-  check(Order { guests: 54, tiers: [Tier { outline: outline(10, 26, 22), height: 7, supports }] })
-}
-
-test "a very short cut isn't hidden by its number" {
-  // The third cut is the 3 mm between the second cut and the heart's notch.
-  heart = Tier { outline: outline(10, 40.3, 13.5), height: 11 }
-  check(Order { guests: 13, tiers: [heart] })
-}
-
-test "a support doesn't leave a bent neck in its serving" {
-  check(Order { guests: 17, tiers: [with_dowel(0, 19.65, 6, -5)] })
-}
-
-test "a serving with a wall that's thinner than the grid is still one piece" {
-  // The seventh cut of the second tier runs along the eye of the 4.
-  tiers = [
-    Tier { outline: outline(0, 10, none), height: 3 },
-    Tier { outline: outline(13, 10, 40.7), height: 3 },
-    Tier { outline: outline(12, 23.48, 10), height: 3.08 },
-  ]
-
-  check(Order { guests: 25, tiers, tolerance_percent: 28.1, min_thickness: 0.5 })
-}
-
 test "a cut that runs through a serving is told from one along its edge" {
   square = readback.joining([(0.0, 0.0), (9.0, 0.0), (9.0, 9.0), (0.0, 9.0), (0.0, 0.0)])
   expect runs_through(Stroke { from: (-5.0, 8.9), to: (20.0, 8.9) }, square)
   expect not runs_through(Stroke { from: (-5.0, 9.0), to: (20.0, 9.0) }, square)
-}
-
-test "an unlucky first cut doesn't get a roomy cake refused" {
-  set_time_limit(120s)
-  eight = Tier { outline: outline(8, 40, none), height: 7 }
-  check(Order { guests: 62, tiers: [eight] })
-}
-
-test "wedges give what their guide promises" {
-  check(Order {
-    guests: each(1, 2, 3, 7, 8, 20),
-    tiers: [wedge_tier(15, 10)],
-    tolerance_percent: 0.1,
-  })
-}
-
-test "wedges keep their promises around a dowel, a pillar, and holes that cuts cross or touch" {
-  places: List<(Offset, Offset, Length)> = each(
-    [(0, 0, 1.2)],
-    [(0, 0, 12)],
-    [(0.5, 0, 1)],
-    [(0.5, 9, 1), (-0.5, -9, 1)],
-    [(6, 6, 1.2), (-6, 6, 1.2), (6, -6, 1.2), (-6, -6, 1.2)],
-  )
-  supports = places.map(((x, y, diameter)) => Support { x, y, diameter })
-  check(Order { guests: each(3, 8, 12), tiers: [wedge_tier(28, 10, supports)] })
-}
-
-test "tiers of wedges and of rows share one guide" {
-  tiers = [wedge_tier(8, 5), wedge_tier(15, 10), round_tier(25, 10)]
-  check(Order { guests: 30, tiers, tolerance_percent: 15 })
-}
-
-test "the numbers of many slim wedges each sit on their own cut" {
-  guests = each(40, 70, 100, 101, 150, 300)
-  guide = Guide(Order { guests, tiers: [wedge_tier(each(20, 100), 10)], min_thickness: 0.1 })
-  for svg in [template.draw(guide, :pt), card.draw(guide, :pt)] {
-    [tier] = readback.read(svg) else panic("there's one tier")
-    check_wedges(tier)
-    check_numbers_name_cuts(tier)
-    expect tier.labels.all(label => label.target == label.disc.center)
-    expect tier.labels[0].disc.radius * readback.page(svg).zoom >= 1.0
-  }
-
-  expect (readback.page(card.draw(guide, :pt)).zoom > 1.0) == (guests > 101)
-}
-
-test "a cross can be seen on a tiny cake, on a card that has grown, and in a row of dowels" {
-  set_time_limit(120s)
-  row: List<(Offset, Offset, Length)> = [
-    (0, 0, 0.1),
-    (0, 4, 1),
-    (0, 8, 1),
-    (0, 12, 1),
-    (0, 13.2, 1),
-  ]
-  (guests, diameter, places): (Int, Length, List<(Offset, Offset, Length)>) = each(
-    (1, 1, [(0, 0, 0.1)]),
-    (3, 0.6, [(0, 0, 0.1)]),
-    (300, 20, [(0, 0, 0.1)]),
-    (300, 100, [(0, 0, 60), (0, 45, 0.1)]),
-    (2, 30, row),
-    (24, 30, row),
-  )
-  supports = places.map(((x, y, width)) => Support { x, y, diameter: width })
-  order = Order { guests, tiers: [wedge_tier(diameter, 10, supports)], min_thickness: 0.1 }
-  for svg in [template.draw(Guide(order), :pt), card.draw(Guide(order), :pt)] {
-    check_crosses_show(order, svg)
-  }
-}
-
-test "a number that a dowel crowds off a slim wedge's cut stays close to it" {
-  supports: List<Support> = [Support { x: 0, y: 3.42, diameter: 0.5 }]
-  tiers = [wedge_tier(11.04, 3, supports)]
-  check_crosses_and_numbers(Guide(Order {
-    guests: 61,
-    tiers,
-    tolerance_percent: 100,
-    min_thickness: 0.1,
-  }))
-}
-
-test "no serving of a small 3 has a flap that would snap off" {
-  guide = Guide(Order { guests: 11, tiers: [Tier { outline: outline(3, 18, none), height: 6 }] })
-  for serving in readback.read(template.draw(guide, :pt))[0].tints {
-    expect breaks.find(serving, 5.0).all(neck => neck.share <= 0.05)
-  }
-}
-
-test "a layout that only the last search finds keeps the same promises" {
-  set_time_limit(120s)
-  check(Order { guests: 18, tiers: [Tier { outline: outline(3, 24, 16), height: 6 }] })
 }
