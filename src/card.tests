@@ -1,10 +1,10 @@
-import ./order { Order, Support, Tier }
+import ./order { Order, Tier }
 import ./readback
-import ./samples { outline, round_tier, wedge_tier }
+import ./samples { outline, round_tier, supports_at, wedge_tier }
 import ./sight
 
 test "each tier has an A6 panel, with the steps that it needs" {
-  bottom = Tier { ..round_tier(30, 10), supports: [Support { x: 0, y: 0, diameter: 1 }] }
+  bottom = round_tier(30, 10, [(0, 0, 1)])
   card = draw(Guide(Order { guests: 25, tiers: [round_tier(15, 10), bottom] }), :en)
   expect card.contains(`width="210mm" height="148mm"`)
   expect card.count("Set this tier apart") == 2 and card.count("Pull out the supports") == 1
@@ -33,8 +33,7 @@ test "a crowded card is printed larger" {
 }
 
 test "a cut's number isn't printed over a thin dowel's cross" {
-  dowel = Support { x: 0, y: 0, diameter: 0.5 }
-  three = Tier { outline: outline(3, 40, 31), height: 7, supports: [dowel] }
+  three = Tier { outline: outline(3, 40, 31), height: 7, supports: supports_at([(0, 0, 0.5)]) }
   [panel] = readback.read(draw(Guide(Order { guests: 55, tiers: [three] }), :pt))
     else panic("there's one tier")
   expect panel.labels.all(label => {
@@ -81,7 +80,7 @@ test "any title is printed inside the card's border" (runs: Runs) {
 }
 
 test "a middle dowel's cross can be seen where the wedges' cuts meet" {
-  tier = wedge_tier(30, 10, [Support { x: 0, y: 0, diameter: 0.6 }])
+  tier = wedge_tier(30, 10, [(0, 0, 0.6)])
   [[cross]] = sight.crosses(draw(Guide(Order { guests: 24, tiers: [tier] }), :pt))
     else panic("there's one support")
   expect cross.is_clear and cross.width >= 3.0

@@ -1,4 +1,4 @@
-import ./order { Numeral, Order, Support, Tier }
+import ./order { Numeral, Order, Tier }
 import ./readback
 import ./samples { numeral_tier, round_tier }
 
@@ -14,13 +14,13 @@ test "a tier's cuts are numbered straight through its digits" {
 }
 
 test "up on the cake is up on the page" {
-  tier = Tier { ..round_tier(20, 5), supports: [Support { x: 4, y: 6, diameter: 2 }] }
+  tier = round_tier(20, 5, [(4, 6, 2)])
   drawing = draw(Guide(Order { guests: 1, tiers: [tier] }), 0, half_size)
   expect drawing.text().contains(`class="support" d="M116.5,73.5 123.5,66.5M116.5,66.5 123.5,73.5"`)
 }
 
 test "an area of the page keeps just the parts that reach it" {
-  tier = Tier { ..numeral_tier("11", 20), supports: [Support { x: 7, y: 0, diameter: 1 }] }
+  tier = numeral_tier("11", 20, [(7, 0, 1)])
   whole = of_tier(Guide(Order { guests: 8, tiers: [tier] }), 0, half_size)
   expect whole.within(Bounds { low: point(0.0, 0.0), high: point(200.0, 200.0) }) == whole
 

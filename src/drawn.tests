@@ -152,8 +152,16 @@ type Party = Int where 1 <= it <= 48
 // A support's place is a percentage of the tier's length, so that it often lands on the cake.
 type Place = Int where -45 <= it <= 45
 type Diameter = Hundredths where 0.5 <= it <= 4
-type Dowels = List<(Place, Place, Diameter)> where it.size <= 6
-data Sketch { shape: Shape, length: Across, width: Across?, height: Height, supports: Dowels }
+type SketchedSupports = List<(Place, Place, Diameter)> where it.size <= 6
+
+data Sketch {
+  shape: Shape,
+  length: Across,
+  width: Across?,
+  height: Height,
+  supports: SketchedSupports,
+}
+
 type Sketches = List<Sketch> where it.size <= 3
 
 // Keeps those of the sketch's supports that stand in the cake.

@@ -1,6 +1,6 @@
 import ./geometry { point }
 import ./guide { Guide }
-import ./order { Round, Support, Tier }
+import ./order { Round, Tier }
 import ./piece { Piece }
 import ./samples { block, ring, round_tier, wedge_tier }
 
@@ -48,7 +48,7 @@ test "servings of some other cake aren't fair, however even they are" {
   expect is_fair(twins, Guide(twins).divisions)
 
   tier = twins.tiers[0]
-  pierced = Tier { ..tier, supports: [Support { x: 1, y: 1, diameter: 1 }] }
+  pierced = round_tier(20, 5, [(1, 1, 1)])
   others: List<List<Tier>> = [
     [tier],
     [tier, tier, tier, tier],
@@ -69,7 +69,7 @@ test "a tier can't be cut twice, or out of its turn" {
 }
 
 test "nothing is fair for an order with a misplaced support" {
-  outside = Tier { ..twins.tiers[0], supports: [Support { x: 30, y: 0, diameter: 1 }] }
+  outside = round_tier(20, 5, [(30, 0, 1)])
   expect not is_fair(Order { ..twins, tiers: [twins.tiers[0], outside] }, Guide(twins).divisions)
 }
 

@@ -2,10 +2,10 @@
 import ./breaks
 import ./card
 import ./guide { Guide }
-import ./order { Length, Offset, Order, Support, Tier }
+import ./order { Length, Offset, Order, Tier }
 import ./promises { check }
 import ./readback
-import ./samples { Shape, outline, round_tier, wedge_tier }
+import ./samples { Dowel, Shape, outline, round_tier, supports_at, wedge_tier }
 import ./template
 
 test "each shape gives what its guide promises" {
@@ -15,19 +15,11 @@ test "each shape gives what its guide promises" {
 }
 
 test "the examples give what their guides promise" {
-  check(order.read(each(heart_json, fifteen_json, wedding_json)))
+  check(order.read(each(samples.heart_json, samples.fifteen_json, samples.wedding_json)))
 }
 
-const heart_json: [u8] = embed "../examples/heart.json"
-const fifteen_json: [u8] = embed "../examples/fifteen.json"
-const wedding_json: [u8] = embed "../examples/wedding.json"
-
 fn with_dowel(shape: Shape, length: Length, x: Offset, y: Offset) -> Tier {
-  Tier {
-    outline: outline(shape, length, none),
-    height: 5,
-    supports: [Support { x, y, diameter: 1.2 }],
-  }
+  Tier { outline: outline(shape, length, none), height: 5, supports: supports_at([(x, y, 1.2)]) }
 }
 
 test "a support by the edge doesn't cut a corner off its serving" {
@@ -36,15 +28,14 @@ test "a support by the edge doesn't cut a corner off its serving" {
 }
 
 test "the servings around a wide pillar are equal on the real cake" {
-  pillar = Support { x: 0, y: 2, diameter: 12 }
-  heart = Tier { outline: outline(10, 24, none), height: 7, supports: [pillar] }
+  supports = supports_at([(0, 2, 12)])
+  heart = Tier { outline: outline(10, 24, none), height: 7, supports }
   check(Order { guests: 21, tiers: [heart], tolerance_percent: 0.1 })
 }
 
 test "a heart's numbers keep off its four dowels" {
   set_time_limit(120s)
-  places: List<(Offset, Offset)> = [(5, 5), (5, -5), (-5, 5), (-5, -5)]
-  supports = places.map(((x, y)) => Support { x, y, diameter: 0.8 })
+  supports = supports_at([(5, 5, 0.8), (5, -5, 0.8), (-5, 5, 0.8), (-5, -5, 0.8)])
   check(Order { guests: 54, tiers: [Tier { outline: outline(10, 26, 22), height: 7, supports }] })
 }
 
@@ -84,15 +75,14 @@ test "wedges give what their guide promises" {
 }
 
 test "wedges keep their promises around a dowel, a pillar, and holes that cuts cross or touch" {
-  places: List<(Offset, Offset, Length)> = each(
+  dowels: List<Dowel> = each(
     [(0, 0, 1.2)],
     [(0, 0, 12)],
     [(0.5, 0, 1)],
     [(0.5, 9, 1), (-0.5, -9, 1)],
     [(6, 6, 1.2), (-6, 6, 1.2), (6, -6, 1.2), (-6, -6, 1.2)],
   )
-  supports = places.map(((x, y, diameter)) => Support { x, y, diameter })
-  check(Order { guests: each(3, 8, 12), tiers: [wedge_tier(28, 10, supports)] })
+  check(Order { guests: each(3, 8, 12), tiers: [wedge_tier(28, 10, dowels)] })
 }
 
 test "tiers of wedges and of rows share one guide" {
@@ -116,14 +106,8 @@ test "the numbers of many slim wedges each sit on their own cut" {
 
 test "a cross can be seen on a tiny cake, on a card that has grown, and in a row of dowels" {
   set_time_limit(120s)
-  row: List<(Offset, Offset, Length)> = [
-    (0, 0, 0.1),
-    (0, 4, 1),
-    (0, 8, 1),
-    (0, 12, 1),
-    (0, 13.2, 1),
-  ]
-  (guests, diameter, places): (Int, Length, List<(Offset, Offset, Length)>) = each(
+  row: List<Dowel> = [(0, 0, 0.1), (0, 4, 1), (0, 8, 1), (0, 12, 1), (0, 13.2, 1)]
+  (guests, diameter, dowels): (Int, Length, List<Dowel>) = each(
     (1, 1, [(0, 0, 0.1)]),
     (3, 0.6, [(0, 0, 0.1)]),
     (300, 20, [(0, 0, 0.1)]),
@@ -131,16 +115,14 @@ test "a cross can be seen on a tiny cake, on a card that has grown, and in a row
     (2, 30, row),
     (24, 30, row),
   )
-  supports = places.map(((x, y, width)) => Support { x, y, diameter: width })
-  order = Order { guests, tiers: [wedge_tier(diameter, 10, supports)], min_thickness: 0.1 }
+  order = Order { guests, tiers: [wedge_tier(diameter, 10, dowels)], min_thickness: 0.1 }
   for svg in [template.draw(Guide(order), :pt), card.draw(Guide(order), :pt)] {
     promises.check_crosses_show(order, svg)
   }
 }
 
 test "a number that a dowel crowds off a slim wedge's cut stays close to it" {
-  supports: List<Support> = [Support { x: 0, y: 3.42, diameter: 0.5 }]
-  tiers = [wedge_tier(11.04, 3, supports)]
+  tiers = [wedge_tier(11.04, 3, [(0, 3.42, 0.5)])]
   promises.check_crosses_and_numbers(Guide(Order {
     guests: 61,
     tiers,

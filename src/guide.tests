@@ -1,5 +1,4 @@
 import math { pi }
-import ./order { Support, Tier }
 import ./samples { numeral_tier, round_tier, wedge_tier }
 
 fn counts(order: Order) -> List<Int> {
@@ -67,7 +66,7 @@ test "a slab that's too thin even as one serving is refused" {
 }
 
 test "a support close to the edge doesn't get a roomy cake refused" {
-  tier = Tier { ..round_tier(20, 5), supports: [Support { x: 8.4, y: 0, diameter: 3 }] }
+  tier = round_tier(20, 5, [(8.4, 0, 3)])
   expect counts(Order { guests: 14, tiers: [tier] }) == [14]
 }
 
@@ -95,7 +94,7 @@ test "a tier whose wedges are too thin gives servings to another, within the tol
 
 test "a wedge that a hole would part is refused, unless another tier can take more" {
   // The hole spans 42° to each side, and seven wedges have cuts at 39° and 13° from its center.
-  tier = wedge_tier(20, 5, [Support { x: 0.9, y: 0, diameter: 1.2 }])
+  tier = wedge_tier(20, 5, [(0.9, 0, 1.2)])
   expect Guide(Order { guests: 7, tiers: [tier] }) fails Refusal.parted_wedge(0)
 
   order = Order { guests: 14, tiers: [round_tier(20, 5), tier] }
@@ -105,7 +104,7 @@ test "a wedge that a hole would part is refused, unless another tier can take mo
 
 test "wedges that a hole makes uneven are refused, with a tolerance that works" {
   // The hole takes 4π cm² from one wedge of 36π, so the others are 12.5% larger.
-  tier = wedge_tier(24, 10, [Support { x: 5, y: 5, diameter: 4 }])
+  tier = wedge_tier(24, 10, [(5, 5, 4)])
   order = Order { guests: 4, tiers: [tier] }
   expect Guide(order) fails Refusal.uneven_wedges(0, 12.6)
   expect Guide(Order { ..order, tolerance_percent: 12.5 }) fails Refusal.uneven_wedges(0, 12.6)
@@ -114,7 +113,7 @@ test "wedges that a hole makes uneven are refused, with a tolerance that works" 
 
 test "uneven wedges are compared with the other tiers' servings too" {
   // In units of 10π ml, the wedges are 32 and 36, and the top tier is 40.
-  tiers = [round_tier(20, 4), wedge_tier(24, 10, [Support { x: 5, y: 5, diameter: 4 }])]
+  tiers = [round_tier(20, 4), wedge_tier(24, 10, [(5, 5, 4)])]
   order = Order { guests: 5, tiers, tolerance_percent: 20 }
   expect Guide(order) fails Refusal.uneven_wedges(1, 25.1)
   expect Guide(Order { ..order, tolerance_percent: 10 }) fails Refusal.uneven(25.1)
@@ -123,6 +122,6 @@ test "uneven wedges are compared with the other tiers' servings too" {
 
 test "a dowel whose edge is at the very middle doesn't get wedges refused" {
   guests = each(2, 7, 8, 12)
-  tier = wedge_tier(24, 10, [Support { x: 0.5, y: 0, diameter: 1 }])
+  tier = wedge_tier(24, 10, [(0.5, 0, 1)])
   expect counts(Order { guests, tiers: [tier] }) == [guests]
 }

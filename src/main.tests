@@ -202,11 +202,9 @@ test "each digit takes its own sheets, turned to save some" with scenarios {
   })
 }
 
-const wedding_json: Str = embed "../examples/wedding.json"
-
 test "the wedding's card takes one sheet of A3" with scenarios {
   with_tool(() => {
-    expect print_order(wedding_json, "--paper a3") == """
+    expect print_order(samples.wedding_json, "--paper a3") == """
       90 servings, within 2.9% of each other (tolerance 5%)
         tier 1: 10 servings of about 114 ml
         tier 2: 26 servings of about 116 ml

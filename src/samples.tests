@@ -1,7 +1,11 @@
-// Simple pieces and tiers, whose measurements can be worked out by hand.
+// Simple pieces and tiers, whose measurements can be worked out by hand, and the example orders.
 import ./geometry { Point, point }
-import ./order { Digits, Heart, Length, Numeral, Outline, Round, Support, Tier }
+import ./order { Digits, Heart, Length, Numeral, Offset, Outline, Round, Support, Tier }
 import ./piece { Piece }
+
+pub const heart_json: Str = embed "../examples/heart.json"
+pub const fifteen_json: Str = embed "../examples/fifteen.json"
+pub const wedding_json: Str = embed "../examples/wedding.json"
 
 pub fn ring(corners: [(Int, Int)]) -> List<Point> { corners.map(((x, y)) => point(F64(x), F64(y))) }
 
@@ -23,16 +27,24 @@ pub fn horseshoe() -> Piece {
   }
 }
 
-pub fn round_tier(diameter: Length, height: Length) -> Tier {
-  Tier { outline: :round(Round { diameter }), height }
+// A support's x, y and diameter.
+pub type Dowel = (Offset, Offset, Length)
+
+pub fn supports_at(dowels: [Dowel]) -> List<Support> {
+  dowels.map(((x, y, diameter)) => Support { x, y, diameter })
 }
 
-pub fn wedge_tier(diameter: Length, height: Length, take supports: List<Support> = []) -> Tier {
-  Tier { ..round_tier(diameter, height), supports, wedges: true }
+pub fn round_tier(diameter: Length, height: Length, dowels: [Dowel] = []) -> Tier {
+  Tier { outline: :round(Round { diameter }), height, supports: supports_at(dowels) }
 }
 
-pub fn numeral_tier(digits: Digits, length: Length) -> Tier {
-  Tier { outline: :numeral(Numeral { digits, length, width: none }), height: 7 }
+pub fn wedge_tier(diameter: Length, height: Length, dowels: [Dowel] = []) -> Tier {
+  Tier { ..round_tier(diameter, height, dowels), wedges: true }
+}
+
+pub fn numeral_tier(digits: Digits, length: Length, dowels: [Dowel] = []) -> Tier {
+  numeral = Numeral { digits, length, width: none }
+  Tier { outline: :numeral(numeral), height: 7, supports: supports_at(dowels) }
 }
 
 // The first ten are the digits.

@@ -1,7 +1,7 @@
-import ./order { Order, Support, Tier }
+import ./order { Order, Tier }
 import ./printing
 import ./readback
-import ./samples { numeral_tier, round_tier, wedge_tier }
+import ./samples { numeral_tier, round_tier, supports_at, wedge_tier }
 import ./taping
 
 test "a label is in the guide's language, and the first says how to trim and tape" {
@@ -40,22 +40,16 @@ test "a control character in a title is replaced, as it is on the card" {
   expect taping.read(draw(guide, :en, :a4).html)[0].words[0] == "a\u{FFFD}b"
 }
 
-const wedding_json: [u8] = embed "../examples/wedding.json"
-
 test "the wedding's sheets are its template, on any paper" {
-  guide = Guide(order.read(wedding_json))
+  guide = Guide(order.read(samples.wedding_json))
   for paper in Paper.all { printing.check(guide, paper) }
 }
 
 test "each digit has its own sheets, numbers and supports, turned or not" {
-  supports: List<Support> = [
-    Support { x: -13, y: 0, diameter: 1 },
-    Support { x: 14, y: 15, diameter: 1 },
-  ]
   tier = Tier {
     outline: :numeral(order.Numeral { digits: "15", length: 35, width: 24 }),
     height: 6,
-    supports,
+    supports: supports_at([(-13, 0, 1), (14, 15, 1)]),
   }
 
   guide = Guide(Order { guests: 20, tiers: [tier] })
@@ -63,7 +57,7 @@ test "each digit has its own sheets, numbers and supports, turned or not" {
 }
 
 test "the sheets show a tier's wedges, with the seams through their middle" {
-  tiers = [wedge_tier(15, 10), wedge_tier(30, 10, [Support { x: 0, y: 0, diameter: 1.2 }])]
+  tiers = [wedge_tier(15, 10), wedge_tier(30, 10, [(0, 0, 1.2)])]
   guide = Guide(Order { guests: 35, tiers })
   for paper in Paper.all { printing.check(guide, paper) }
 }
@@ -74,11 +68,7 @@ test "sheets that the cake doesn't reach still join the others" {
 
 test "the marks keep off the numbers and the supports" {
   // The seam runs down the middle of the cake, along its first cut and over both dowels.
-  supports: List<Support> = [
-    Support { x: 0, y: 11, diameter: 1 },
-    Support { x: 0, y: -11, diameter: 1 },
-  ]
-  guide = Guide(Order { guests: 16, tiers: [Tier { ..round_tier(25, 5), supports }] })
+  guide = Guide(Order { guests: 16, tiers: [round_tier(25, 5, [(0, 11, 1), (0, -11, 1)])] })
   for sheet in taping.read(draw(guide, :en, :a4).html)[..2] {
     drawing = sheet.drawings[0]
     expect sheet.marks.size == 2 and drawing.crosses.size == 2

@@ -1,12 +1,11 @@
 import math { pi }
-import ./order { Hundredths, Length, Offset, Order, Support }
-import ./samples { wedge_tier }
+import ./order { Hundredths, Order }
+import ./samples { Dowel, wedge_tier }
 import ./slabs { MisplacedSupport }
 
 // A 24 cm round with these supports pulled out.
-fn cake(supports: [(Offset, Offset, Length)]) -> Piece {
-  tier = wedge_tier(24, 10, supports.map(((x, y, diameter)) => Support { x, y, diameter }))
-  slabs.of(Order { guests: 12, tiers: [tier] })[0].top
+fn cake(dowels: [Dowel]) -> Piece {
+  slabs.of(Order { guests: 12, tiers: [wedge_tier(24, 10, dowels)] })[0].top
 }
 
 // Returns how much each wedge lacks of its share of the whole circle, in square millimetres.
