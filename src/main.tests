@@ -1,17 +1,14 @@
 // These tests run the real main on a simulated machine.
 import system { FakeDisk }
 import server/scenarios { CommandResult, check_concurrent, read_file, run_command, write_file }
-import ./samples { round_tier }
+import ./order { Length }
+import ./order_json { heart, numeral, round, tier }
+import ./samples { Dowel, round_tier }
 
 fn with_tool(scene: fn()) { scenarios.run(main, autostart: false, files: [], scene) }
 
-fn round(diameter: Int, supports: Str = "") -> Text {
-  "\{\"outline\": \{\"shape\": \"round\", \"diameter\": {diameter}}, \"height\": 10, "
-    + "\"supports\": [{supports}]}"
-}
-
 fn write_order(name: Str, guests: Int, tiers: [Text]) {
-  write_file(name, "\{\"guests\": {guests}, \"tiers\": [{tiers.join(", ")}]}")
+  write_file(name, order_json.of(guests, tiers))
 }
 
 fn run_order(guests: Int, tiers: [Text]) -> CommandResult {
@@ -25,7 +22,7 @@ fn refused(reason: Str) -> CommandResult {
 
 test "the baker is told how the servings are shared" with scenarios {
   with_tool(() => {
-    expect run_order(26, [round(15), round(30)]) == CommandResult {
+    expect run_order(26, [tier(round(15)), tier(round(30))]) == CommandResult {
       stdout: """
         26 servings, within 5.0% of each other (tolerance 10%)
           tier 1: 5 servings of about 353 ml
@@ -39,19 +36,19 @@ test "the baker is told how the servings are shared" with scenarios {
 test "the baker is told why no layout passes" with scenarios {
   advice = "Try fewer guests, a wider and lower cake, or a smaller min_thickness."
   with_tool(() => {
-    expect run_order(22, [round(10)])
+    expect run_order(22, [tier(round(10))])
       == refused("each one tried for tier 1 has a piece too thin to lift (under 2 cm). {advice}")
-    expect run_order(500, [round(10)])
+    expect run_order(500, [tier(round(10))])
       == refused("the cake has no room for 500 servings 2 cm thick. {advice}")
-    expect run_order(1, [round(1)])
+    expect run_order(1, [tier(round(1))])
       == refused("the cake has no room for 1 serving 2 cm thick. {advice}")
-    expect run_order(1, [round(10), round(20)])
+    expect run_order(1, [tier(round(10)), tier(round(20))])
       == refused("each tier or digit needs a guest of its own, so this cake is for at least 2.")
-    expect run_order(9, [round(20), round(20)]) == refused(
+    expect run_order(9, [tier(round(20)), tier(round(20))]) == refused(
       "the tiers or digits can't share 9 servings evenly enough. "
         + "Try other sizes or another number of guests, or a tolerance_percent of 25.1."
     )
-    expect run_order(2, [round(10), round(20)]) == refused(
+    expect run_order(2, [tier(round(10)), tier(round(20))]) == refused(
       "the tiers or digits can't share 2 servings evenly enough. "
         + "Try other sizes or another number of guests."
     )
@@ -62,12 +59,12 @@ test "an order that's missing or mistaken exits with 2" with scenarios {
   with_tool(() => {
     expect run_command("x out")
       == CommandResult { exit_code: 2, stderr: "cakecut: \"x\": no such file or folder\n" }
-    expect run_order(0, [round(20)]) == CommandResult {
+    expect run_order(0, [tier(round(20))]) == CommandResult {
       exit_code: 2,
       stderr: "cakecut: the order isn't valid: \"guests\": must be at least 1\n",
     }
 
-    expect run_order(8, [round(20, `{"x": 10, "y": 0, "diameter": 1}`)]) == CommandResult {
+    expect run_order(8, [tier(round(20), dowels: [(10, 0, 1)])]) == CommandResult {
       exit_code: 2,
       stderr: "cakecut: support 1 of tier 1 has to be wholly inside the cake, "
         + "and clear of the other supports\n",
@@ -79,7 +76,7 @@ fn saved(name: Str) -> Text { read_file("out/{name}") else panic("{name} wasn't 
 
 test "the guide is saved in Portuguese, unless English is asked for" with scenarios {
   with_tool(() => {
-    expect run_order(8, [round(20)]).exit_code == 0
+    expect run_order(8, [tier(round(20))]).exit_code == 0
     expect saved("template.svg").contains("8 fatias") and saved("card.svg").contains("8 fatias")
     expect run_command("order.json out --language en").exit_code == 0
     expect saved("template.svg").contains("8 servings") and saved("card.svg").contains("8 servings")
@@ -89,8 +86,8 @@ test "the guide is saved in Portuguese, unless English is asked for" with scenar
 test "each file holds its own drawing of the order, in place of the last order's" with scenarios {
   guide = Guide(Order { guests: 5, tiers: [round_tier(10, 10), round_tier(20, 10)] })
   with_tool(() => {
-    expect run_order(8, [round(20)]).exit_code == 0
-    expect run_order(5, [round(10), round(20)]).exit_code == 0
+    expect run_order(8, [tier(round(20))]).exit_code == 0
+    expect run_order(5, [tier(round(10)), tier(round(20))]).exit_code == 0
     expect saved("template.svg") == template.draw(guide, :pt)
     expect saved("card.svg") == card.draw(guide, :pt)
   })
@@ -98,7 +95,7 @@ test "each file holds its own drawing of the order, in place of the last order's
 
 test "a refused order saves nothing" with scenarios {
   with_tool(() => {
-    expect run_order(22, [round(10)]).exit_code == 1
+    expect run_order(22, [tier(round(10))]).exit_code == 1
     expect read_file("out/template.svg") == none and read_file("out/card.svg") == none
   })
 }
@@ -106,7 +103,7 @@ test "a refused order saves nothing" with scenarios {
 test "a guide that can't be saved exits with 3" with scenarios {
   with_tool(() => {
     write_file("out", "a file is in the way")
-    outcome = run_order(8, [round(20)])
+    outcome = run_order(8, [tier(round(20))])
     expect outcome.exit_code == 3 and outcome.stdout == ""
     expect outcome.stderr.starts_with("cakecut: the guide wasn't saved: ")
   })
@@ -114,8 +111,8 @@ test "a guide that can't be saved exits with 3" with scenarios {
 
 test "two runs into one folder leave one order's guide" with scenarios {
   with_tool(() => {
-    write_order("two.json", 2, [round(20)])
-    write_order("three.json", 3, [round(20)])
+    write_order("two.json", 2, [tier(round(20))])
+    write_order("three.json", 3, [tier(round(20))])
     check_concurrent("two.json out", "three.json out")
   })
 }
@@ -148,12 +145,7 @@ fn print_order(json: Str, options: Str) -> Text {
 }
 
 test "a cake that fits a sheet exactly takes one" with scenarios {
-  json = """
-    \{"guests": 12, "tiers": [
-      \{"outline": \{"shape": "round", "diameter": 18}, "height": 8}
-    ]}
-    """
-
+  json = order_json.of(12, [tier(round(18), 8)])
   with_tool(() => {
     expect print_order(json, "--paper a4") == """
       12 servings, within 0.0% of each other (tolerance 10%)
@@ -165,14 +157,7 @@ test "a cake that fits a sheet exactly takes one" with scenarios {
 }
 
 test "each tier takes the fewest sheets, to a tenth of a millimetre" with scenarios {
-  json = """
-    \{"guests": 70, "tiers": [
-      \{"outline": \{"shape": "round", "diameter": 18.01}, "height": 8},
-      \{"outline": \{"shape": "round", "diameter": 25.2}, "height": 8},
-      \{"outline": \{"shape": "round", "diameter": 36.01}, "height": 8}
-    ]}
-    """
-
+  json = order_json.of(70, [tier(round(18.01), 8), tier(round(25.2), 8), tier(round(36.01), 8)])
   with_tool(() => {
     expect print_order(json, "--paper a4") == """
       70 servings, within 2.2% of each other (tolerance 10%)
@@ -186,12 +171,7 @@ test "each tier takes the fewest sheets, to a tenth of a millimetre" with scenar
 }
 
 test "each digit takes its own sheets, turned to save some" with scenarios {
-  json = """
-    \{"title": "15 anos da Júlia", "guests": 40, "tiers": [
-      \{"outline": \{"shape": "numeral", "length": 35, "digits": "15", "width": 24}, "height": 6}
-    ]}
-    """
-
+  json = order_json.of(40, [tier(numeral("15", 35, width: 24), 6)], title: "15 anos da Júlia")
   with_tool(() => {
     expect print_order(json, "--paper a4") == """
       40 servings, within 2.0% of each other (tolerance 10%)
@@ -216,12 +196,7 @@ test "the wedding's card takes one sheet of A3" with scenarios {
 }
 
 test "Letter's window is shorter than A4's" with scenarios {
-  json = """
-    \{"guests": 20, "tiers": [
-      \{"outline": \{"shape": "round", "diameter": 24}, "height": 7}
-    ]}
-    """
-
+  json = order_json.of(20, [tier(round(24), 7)])
   with_tool(() => {
     expect print_order(json, "--paper letter --language en") == """
       20 servings, within 0.0% of each other (tolerance 10%)
@@ -234,13 +209,7 @@ test "Letter's window is shorter than A4's" with scenarios {
 
 test "a card that has grown takes a sheet for each panel" with scenarios {
   set_time_limit(120s)
-  json = """
-    \{"guests": 232, "tiers": [
-      \{"outline": \{"shape": "round", "diameter": 20}, "height": 8},
-      \{"outline": \{"shape": "round", "diameter": 50}, "height": 8}
-    ]}
-    """
-
+  json = order_json.of(232, [tier(round(20), 8), tier(round(50), 8)])
   with_tool(() => {
     expect print_order(json, "--paper a4") == """
       232 servings, within 0.0% of each other (tolerance 10%)
@@ -255,7 +224,7 @@ test "a card that has grown takes a sheet for each panel" with scenarios {
 test "any other paper exits with 2" with scenarios {
   name = each("a5", "A4", "a", "lett")
   with_tool(() => {
-    write_order("order.json", 12, [round(18)])
+    write_order("order.json", 12, [tier(round(18))])
     outcome = run_command("order.json out --paper {name}")
     expect outcome.exit_code == 2 and outcome.stdout == "" and outcome.stderr.contains("--paper")
     expect read_file("out/template.svg") == none
@@ -265,7 +234,7 @@ test "any other paper exits with 2" with scenarios {
 test "a template of over 100 sheets exits with 2, even if no layout would pass" with scenarios {
   with_tool(() => {
     for guests in [4, 1_000_000] {
-      write_order("order.json", guests, [round(210)])
+      write_order("order.json", guests, [tier(round(210))])
       expect run_command("order.json out --paper a4") == CommandResult {
         exit_code: 2,
         stderr: "cakecut: the template would take 108 sheets of A4, and the most is 100. "
@@ -273,16 +242,16 @@ test "a template of over 100 sheets exits with 2, even if no layout would pass" 
       }
     }
 
-    expect run_order(4, [round(210)]).exit_code == 0
+    expect run_order(4, [tier(round(210))]).exit_code == 0
   })
 }
 
 test "the limit is on the template's sheets, and 100 are allowed" with scenarios {
   with_tool(() => {
-    write_order("order.json", 100, List.filled(100, round(5)))
+    write_order("order.json", 100, List.filled(100, tier(round(5))))
     expect run_command("order.json out --paper a4").stdout
       .ends_with("150 sheets of A4: 100 for the template and 50 for the card\n")
-    write_order("order.json", 101, List.filled(101, round(5)))
+    write_order("order.json", 101, List.filled(101, tier(round(5))))
     expect run_command("order.json out --paper a4").exit_code == 2
   })
 }
@@ -295,7 +264,7 @@ test "the paper changes neither the template nor the card" with scenarios {
   paper = each(Paper.all)
   guide = Guide(Order { guests: 5, tiers: [round_tier(10, 10), round_tier(20, 10)] })
   with_tool(() => {
-    expect run_order(5, [round(10), round(20)]).exit_code == 0
+    expect run_order(5, [tier(round(10)), tier(round(20))]).exit_code == 0
     plain = saved_files()
     expect run_command("order.json out --paper {paper.name}").exit_code == 0
     expect saved_files()[..2] == plain[..2]
@@ -308,18 +277,18 @@ test "the paper changes neither the template nor the card" with scenarios {
 test "a refused order leaves the old sheets, and a guide without paper removes them"
     with scenarios {
   with_tool(() => {
-    write_order("order.json", 8, [round(20)])
+    write_order("order.json", 8, [tier(round(20))])
     expect run_command("order.json out --paper a4").exit_code == 0
     before = saved_files()
     expect before.all(file => file is not none)
 
-    expect run_order(22, [round(10)]).exit_code == 1
+    expect run_order(22, [tier(round(10))]).exit_code == 1
     expect run_command("order.json out --paper a3").exit_code == 1
-    write_order("order.json", 4, [round(210)])
+    write_order("order.json", 4, [tier(round(210))])
     expect run_command("order.json out --paper a4").exit_code == 2
     expect saved_files() == before
 
-    expect run_order(6, [round(20)]).exit_code == 0
+    expect run_order(6, [tier(round(20))]).exit_code == 0
     expect read_file("out/sheets.html") == none
   })
 }
@@ -327,8 +296,8 @@ test "a refused order leaves the old sheets, and a guide without paper removes t
 test "two runs into one folder leave no sheets beside the other's guide" with scenarios {
   second = each("three.json out", "three.json out --paper a3")
   with_tool(() => {
-    write_order("two.json", 2, [round(20)])
-    write_order("three.json", 3, [round(20)])
+    write_order("two.json", 2, [tier(round(20))])
+    write_order("three.json", 3, [tier(round(20))])
     check_concurrent("two.json out --paper a4", second)
   })
 }
@@ -356,48 +325,37 @@ test "sheets are never left beside another order's template or card"
   }
 }
 
-// Adds the field `wedges` to a tier.
-fn with_wedges(tier: Str, value: Str = "true") -> Text {
-  "{tier.trim_suffix("}")}, \"wedges\": {value}}"
-}
-
-const heart_tier = `{"outline": {"shape": "heart", "length": 20}, "height": 7}`
-const zero_tier = `{"outline": {"shape": "numeral", "digits": "0", "length": 30}, "height": 7}`
-
 test "a heart or a numeral in wedges exits with 2, and so does any other value" with scenarios {
-  other = each(heart_tier, zero_tier)
+  other = tier(each(heart(20), numeral("0", 30)), 7, wedges: "true")
   with_tool(() => {
-    expect run_order(10, [with_wedges(other)]) == CommandResult {
+    expect run_order(10, [other]) == CommandResult {
       exit_code: 2,
       stderr: "cakecut: tier 1 has to be round to be cut in wedges\n",
     }
 
-    expect run_order(1, [with_wedges(round(15)), with_wedges(other)]) == CommandResult {
+    expect run_order(1, [tier(round(15), wedges: "true"), other]) == CommandResult {
       exit_code: 2,
       stderr: "cakecut: tier 2 has to be round to be cut in wedges\n",
     }
 
-    outcome = run_order(8, [with_wedges(round(15), `"yes"`)])
+    outcome = run_order(8, [tier(round(15), wedges: `"yes"`)])
     expect outcome.exit_code == 2 and outcome.stdout == "" and outcome.stderr.contains("wedges")
     expect read_file("out/template.svg") == none
   })
 }
 
-test "a tier that declines wedges is cut as if it hadn't said" with scenarios {
-  tier = each(round(15), heart_tier, zero_tier)
+test "a tier that declines wedges or supports is cut as if it hadn't said" with scenarios {
+  outline = each(round(15), heart(20), numeral("0", 30))
   with_tool(() => {
-    silent = (run_order(10, [tier]), saved_files())
+    silent = (run_order(10, [tier(outline)]), saved_files())
     expect silent.0.exit_code == 0
-    expect (run_order(10, [with_wedges(tier, "false")]), saved_files()) == silent
+    expect (run_order(10, [tier(outline, wedges: "false")]), saved_files()) == silent
+    expect (run_order(10, [tier(outline, dowels: [])]), saved_files()) == silent
   })
 }
 
-fn round_json(diameter: Int, height: Int) -> Text {
-  "\{\"outline\": \{\"shape\": \"round\", \"diameter\": {diameter}}, \"height\": {height}}"
-}
-
 test "the summary counts a tier's wedges, unless it has one serving" with scenarios {
-  (guests, diameter, height, first, second) = each(
+  (guests, diameter, height, first, second): (Int, Length, Length, Str, Str) = each(
     (8, 15, 10, "8 servings", "8 wedges of about 221 ml"),
     (7, 20, 8, "7 servings", "7 wedges of about 359 ml"),
     (2, 12, 6, "2 servings", "2 wedges of about 339 ml"),
@@ -405,7 +363,7 @@ test "the summary counts a tier's wedges, unless it has one serving" with scenar
   )
   options = each("", " --language en")
   with_tool(() => {
-    write_order("order.json", guests, [with_wedges(round_json(diameter, height))])
+    write_order("order.json", guests, [tier(round(diameter), height, wedges: "true")])
     expect run_command("order.json out{options}") == CommandResult {
       stdout: "{first}, within 0.0% of each other (tolerance 10%)\n  tier 1: {second}\n",
     }
@@ -414,13 +372,14 @@ test "the summary counts a tier's wedges, unless it has one serving" with scenar
 
 test "only the tier that asks for wedges has them" with scenarios {
   with_tool(() => {
-    expect run_order(30, [with_wedges(round(15)), with_wedges(round(25), "false")]).stdout == """
-      30 servings, within 1.0% of each other (tolerance 10%)
-        tier 1: 8 wedges of about 221 ml
-        tier 2: 22 servings of about 223 ml
+    expect run_order(30, [tier(round(15), wedges: "true"), tier(round(25), wedges: "false")]).stdout
+      == """
+        30 servings, within 1.0% of each other (tolerance 10%)
+          tier 1: 8 wedges of about 221 ml
+          tier 2: 22 servings of about 223 ml
 
-      """
-    expect run_order(10, [with_wedges(heart_tier, "false")]).stdout == """
+        """
+    expect run_order(10, [tier(heart(20), 7, wedges: "false")]).stdout == """
       10 servings, within 0.0% of each other (tolerance 10%)
         tier 1: 10 servings of about 203 ml
 
@@ -429,9 +388,9 @@ test "only the tier that asks for wedges has them" with scenarios {
 }
 
 test "wedges are cut around a dowel in the middle, and printed" with scenarios {
-  tier = with_wedges(round(24, `{"x": 0, "y": 0, "diameter": 1.2}`))
+  json = order_json.of(12, [tier(round(24), dowels: [(0, 0, 1.2)], wedges: "true")])
   with_tool(() => {
-    expect print_order("\{\"guests\": 12, \"tiers\": [{tier}]}", "--paper a4") == """
+    expect print_order(json, "--paper a4") == """
       12 servings, within 0.0% of each other (tolerance 10%)
         tier 1: 12 wedges of about 376 ml
       3 sheets of A4: 2 for the template and 1 for the card
@@ -443,14 +402,14 @@ test "wedges are cut around a dowel in the middle, and printed" with scenarios {
 test "the baker is told why no wedges pass" with scenarios {
   advice = "Try moving the supports, fewer guests, or that tier without wedges"
   with_tool(() => {
-    expect run_order(21, [with_wedges(round(15))]) == refused(
+    expect run_order(21, [tier(round(15), wedges: "true")]) == refused(
       "each one tried for tier 1 has a piece too thin to lift (under 2 cm). "
         + "Try fewer guests, a wider and lower cake, or a smaller min_thickness. "
         + "Without wedges, that tier may give more servings."
     )
-    expect run_order(12, [with_wedges(round(24, `{"x": 1, "y": 0, "diameter": 1.2}`))])
+    expect run_order(12, [tier(round(24), dowels: [(1, 0, 1.2)], wedges: "true")])
       == refused("a support's hole would leave a wedge of tier 1 in two pieces. {advice}.")
-    expect run_order(4, [with_wedges(round(24, `{"x": 5, "y": 5, "diameter": 4}`))]) == refused(
+    expect run_order(4, [tier(round(24), dowels: [(5, 5, 4)], wedges: "true")]) == refused(
       "the supports' holes leave the wedges of tier 1 too uneven for the tolerance. "
         + "{advice}, or a tolerance_percent of 12.6."
     )
@@ -458,43 +417,36 @@ test "the baker is told why no wedges pass" with scenarios {
   })
 }
 
-fn dowel(x: F64, y: F64, diameter: F64) -> Text {
-  "\{\"x\": {x}, \"y\": {y}, \"diameter\": {diameter}}"
-}
-
-fn thinned_by_holes(tier: Int) -> CommandResult {
+fn thinned_by_holes(tier_number: Int) -> CommandResult {
   refused(
-    "the supports' holes leave a wedge of tier {tier} too thin to lift (under 2 cm). "
+    "the supports' holes leave a wedge of tier {tier_number} too thin to lift (under 2 cm). "
       + "Try moving the supports, fewer guests, or that tier without wedges."
   )
 }
 
 test "the baker is told when it's the supports that make wedges too thin" with scenarios {
-  four = [(5.0, 0.0), (-5.0, 0.0), (0.0, 5.0), (0.0, -5.0)].map(((x, y)) => dowel(x, y, 1.0))
-  three = [(0.0, 7.1), (6.1, -3.5), (-6.1, -3.5)].map(((x, y)) => dowel(x, y, 1.2))
+  four: List<Dowel> = [(5, 0, 1), (-5, 0, 1), (0, 5, 1), (0, -5, 1)]
+  three: List<Dowel> = [(0, 7.1, 1.2), (6.1, -3.5, 1.2), (-6.1, -3.5, 1.2)]
   with_tool(() => {
-    expect run_order(12, [with_wedges(round(25, four.join(", ")))]) == thinned_by_holes(1)
-    expect run_order(30, [with_wedges(round(15)), with_wedges(round(25, three.join(", ")))])
-      == thinned_by_holes(2)
+    expect run_order(12, [tier(round(25), dowels: four, wedges: "true")]) == thinned_by_holes(1)
+    expect run_order(30, [
+      tier(round(15), wedges: "true"),
+      tier(round(25), dowels: three, wedges: "true"),
+    ]) == thinned_by_holes(2)
 
     // This pillar leaves too little cake for 30 servings of any shape.
-    expect run_order(30, [with_wedges(round(25, dowel(0.0, 0.0, 23.0)))]) == thinned_by_holes(1)
+    expect run_order(30, [tier(round(25), dowels: [(0, 0, 23)], wedges: "true")])
+      == thinned_by_holes(1)
   })
 }
 
 test "the supports aren't blamed for wedges that are too thin without them" with scenarios {
   guests = each(24, 500)
   with_tool(() => {
-    bare = run_order(guests, [with_wedges(round(15))])
+    bare = run_order(guests, [tier(round(15), wedges: "true")])
     expect bare.exit_code == 1 and bare.stderr.contains("a wider and lower cake")
-    expect run_order(guests, [with_wedges(round(15, dowel(0.0, 0.0, 0.6)))]) == bare
+    expect run_order(guests, [tier(round(15), dowels: [(0, 0, 0.6)], wedges: "true")]) == bare
   })
-}
-
-// The fields follow the length, as in `, "width": 26`.
-fn numeral(digit: Int, length: F64, fields: Str = "", supports: Str = "") -> Text {
-  "\{\"outline\": \{\"shape\": \"numeral\", \"digits\": \"{digit}\", \"length\": {length}{fields}}, "
-    + "\"height\": 6, \"supports\": [{supports}]}"
 }
 
 fn equal_servings(guests: Int, millilitres: Int) -> CommandResult {
@@ -506,25 +458,25 @@ fn equal_servings(guests: Int, millilitres: Int) -> CommandResult {
 
 test "a small 3 still gets a guide, though its best layout has a flap" with scenarios {
   with_tool(() => {
-    expect run_order(11, [numeral(3, 18.0)]) == equal_servings(11, 72)
+    expect run_order(11, [tier(numeral("3", 18), 6)]) == equal_servings(11, 72)
   })
 }
 
 test "a 3 that has room for its servings gets a guide" with scenarios {
   set_time_limit(120s)
-  (guests, tier, millilitres) = each(
-    (24, numeral(3, 22.0, `, "width": 26`), 82),
-    (17, numeral(3, 28.0, supports: dowel(7.0, 5.0, 1.5)), 113),
-    (18, numeral(3, 24.0, `, "width": 16`), 73),
+  (guests, three, millilitres) = each(
+    (24, tier(numeral("3", 22, width: 26), 6), 82),
+    (17, tier(numeral("3", 28), 6, dowels: [(7, 5, 1.5)]), 113),
+    (18, tier(numeral("3", 24, width: 16), 6), 73),
   )
   with_tool(() => {
-    expect run_order(guests, [tier]) == equal_servings(guests, millilitres)
+    expect run_order(guests, [three]) == equal_servings(guests, millilitres)
   })
 }
 
 test "a folder that ends in /. is made, and saved to" with scenarios {
   with_tool(() => {
-    write_order("order.json", 12, [round_json(18, 8)])
+    write_order("order.json", 12, [tier(round(18), 8)])
     expect run_command("order.json out/.") == equal_servings(12, 170)
     expect saved("template.svg").contains("12 fatias") and saved("card.svg").contains("12 fatias")
   })
@@ -547,7 +499,7 @@ test "however a folder is spelled, the guide is saved there as usual" (
   is_there: Bool,
 ) with scenarios {
   with_tool(() => {
-    write_order("order.json", 2, [round(20)])
+    write_order("order.json", 2, [tier(round(20))])
     usual = run_command("order.json usual --paper a4")
     if is_there { write_file("guides/out/sheets.html", "another order's") }
     folder = ".{spelled(before)}/guides{spelled(between)}/out{spelled(after)}"
@@ -560,9 +512,10 @@ test "however a folder is spelled, the guide is saved there as usual" (
 
 test "a middle dowel's white disc changes nothing in the summary" with scenarios {
   with_tool(() => {
-    expect run_order(24, [with_wedges(round(30, dowel(0.0, 0.0, 0.6)))]) == CommandResult {
-      stdout: "24 servings, within 0.0% of each other (tolerance 10%)\n"
-        + "  tier 1: 24 wedges of about 294 ml\n",
-    }
+    expect run_order(24, [tier(round(30), dowels: [(0, 0, 0.6)], wedges: "true")])
+      == CommandResult {
+        stdout: "24 servings, within 0.0% of each other (tolerance 10%)\n"
+          + "  tier 1: 24 wedges of about 294 ml\n",
+      }
   })
 }
