@@ -109,32 +109,6 @@ test "a guide that can't be saved exits with 3" with scenarios {
   })
 }
 
-test "two runs into one folder leave one order's guide" with scenarios {
-  with_tool(() => {
-    write_order("two.json", 2, [tier(round(20))])
-    write_order("three.json", 3, [tier(round(20))])
-    check_concurrent("two.json out", "three.json out")
-  })
-}
-
-test "a card is never left beside another order's template"
-    with Fs, Disk, FileInfo, FileControl = FakeDisk.new() {
-  save(Guide(Order { guests: 2, tiers: [round_tier(20, 5)] }), :en, none, "out")
-  Disk.power_loss_after = each(0..16)
-  save(
-    Guide(Order { guests: 3, tiers: [round_tier(20, 5)] }),
-    :en,
-    none,
-    "out",
-  ) catch io.Error(_) {}
-  Disk.restart(each(0..4))
-
-  sheet = io.read_text("out/template.svg")
-  if io.exists("out/card.svg") {
-    expect io.read_text("out/card.svg").contains("3 servings") == sheet.contains("3 servings")
-  }
-}
-
 // Runs an order that has to be accepted, and returns the summary.
 fn print_order(json: Str, options: Str) -> Text {
   write_file("order.json", json)
@@ -293,35 +267,37 @@ test "a refused order leaves the old sheets, and a guide without paper removes t
   })
 }
 
-test "two runs into one folder leave no sheets beside the other's guide" with scenarios {
-  second = each("three.json out", "three.json out --paper a3")
+test "two runs into one folder leave one order's guide, with or without sheets" with scenarios {
+  (first, second) = each(("", ""), (" --paper a4", ""), (" --paper a4", " --paper a3"))
   with_tool(() => {
     write_order("two.json", 2, [tier(round(20))])
     write_order("three.json", 3, [tier(round(20))])
-    check_concurrent("two.json out --paper a4", second)
+    check_concurrent("two.json out{first}", "three.json out{second}")
   })
 }
 
-fn save_on_paper(guests: Int, paper: Paper?) {
+fn save_guide(guests: Int, paper: Paper?) {
   guide = Guide(Order { guests, tiers: [round_tier(20, 5)] })
   save(guide, :en, paper.map(chosen => sheets.draw(guide, :en, chosen)), "out")
 }
 
-test "sheets are never left beside another order's template or card"
+fn is_new(name: Str) -> Bool { io.read_text("out/{name}").contains("3 servings") }
+
+test "after a power cut, no file is beside another order's"
     with Fs, Disk, FileInfo, FileControl = FakeDisk.new() {
-  save_on_paper(2, :a4)
+  save_guide(2, each(none, some(Paper.a4)))
   (steps, paper) = (each(0..=24), each(none, some(Paper.a4)))
   Disk.power_loss_after = steps
-  save_on_paper(3, paper) catch io.Error(_) {
+  save_guide(3, paper) catch io.Error(_) {
     // The last power loss comes after the whole save, so every moment before it is tried.
     expect steps < 24
   }
 
   Disk.restart(each(0..4))
+  is_template_new = is_new("template.svg")
+  if io.exists("out/card.svg") { expect is_new("card.svg") == is_template_new }
   if io.exists("out/sheets.html") {
-    is_new = io.read_text("out/sheets.html").contains("3 servings")
-    expect io.read_text("out/template.svg").contains("3 servings") == is_new
-    expect io.read_text("out/card.svg").contains("3 servings") == is_new
+    expect io.exists("out/card.svg") and is_new("sheets.html") == is_template_new
   }
 }
 
