@@ -1,7 +1,7 @@
 // These tests run the real main on a simulated machine, and read what it tells the baker. The ones
 // in saving.tests and sheet_counts.tests run it with the same helpers.
 import server/scenarios { CommandResult, read_file, run_command, write_file }
-import ./order { Length }
+import ./order { Length, Tolerance }
 import ./order_json { heart, numeral, round, tier }
 import ./samples { Dowel, round_tier }
 
@@ -11,8 +11,8 @@ pub fn write_order(name: Str, guests: Int, tiers: [Text]) {
   write_file(name, order_json.of(guests, tiers))
 }
 
-pub fn run_order(guests: Int, tiers: [Text]) -> CommandResult {
-  write_order("order.json", guests, tiers)
+pub fn run_order(guests: Int, tiers: [Text], tolerance: Tolerance? = none) -> CommandResult {
+  write_file("order.json", order_json.of(guests, tiers, tolerance))
   run_command("order.json out")
 }
 
@@ -132,13 +132,27 @@ test "wedges are cut around a dowel in the middle, and printed" with scenarios {
   })
 }
 
-test "a middle dowel's white disc changes nothing in the summary" with scenarios {
+test "many wedges are cut around a thin dowel in the middle" with scenarios {
   with_tool(() => {
     expect run_order(24, [tier(round(30), dowels: [(0, 0, 0.6)], wedges: "true")])
       == CommandResult {
         stdout: "24 servings, within 0.0% of each other (tolerance 10%)\n"
           + "  tier 1: 24 wedges of about 294 ml\n",
       }
+  })
+}
+
+test "a tier in rows takes the serving that would make wedges too thin" with scenarios {
+  tiers = [tier(round(30), 2.5), tier(round(15), wedges: "true")]
+  with_tool(() => {
+    expect run_order(42, tiers, tolerance: 11) == CommandResult {
+      stdout: """
+        42 servings, within 10.0% of each other (tolerance 11%)
+          tier 1: 22 servings of about 80 ml
+          tier 2: 20 wedges of about 88 ml
+
+        """,
+    }
   })
 }
 
@@ -159,6 +173,8 @@ test "the baker is told why no layout passes" with scenarios {
       == refused("the cake has no room for 1 serving 2 cm thick. {advice}")
     expect run_order(1, [tier(round(10)), tier(round(20))])
       == refused("each tier or digit needs a guest of its own, so this cake is for at least 2.")
+    expect run_order(2, [tier(round(15), 5), tier(numeral("15", 30), 7)])
+      == refused("each tier or digit needs a guest of its own, so this cake is for at least 3.")
     expect run_order(9, [tier(round(20)), tier(round(20))]) == refused(
       "the tiers or digits can't share 9 servings evenly enough. "
         + "Try other sizes or another number of guests, or a tolerance_percent of 25.1."
@@ -185,6 +201,29 @@ test "the baker is told why no wedges pass" with scenarios {
         + "{advice}, or a tolerance_percent of 12.6."
     )
     expect read_file("out/template.svg") == none
+  })
+}
+
+test "the tolerance that's advised allows for the holes in wedges, and works" with scenarios {
+  tiers = [tier(round(20), 4), tier(round(24), dowels: [(5, 5, 4)], wedges: "true")]
+  with_tool(() => {
+    expect run_order(5, tiers) == refused(
+      "the tiers or digits can't share 5 servings evenly enough. "
+        + "Try other sizes or another number of guests, or a tolerance_percent of 25.1."
+    )
+    expect run_order(5, tiers, tolerance: 20) == refused(
+      "the supports' holes leave the wedges of tier 2 too uneven for the tolerance. "
+        + "Try moving the supports, fewer guests, or that tier without wedges, "
+        + "or a tolerance_percent of 25.1."
+    )
+    expect run_order(5, tiers, tolerance: 25.1) == CommandResult {
+      stdout: """
+        5 servings, within 25.0% of each other (tolerance 25.1%)
+          tier 1: 1 serving of about 1257 ml
+          tier 2: 4 wedges of about 1100 ml
+
+        """,
+    }
   })
 }
 
