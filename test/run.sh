@@ -9,6 +9,14 @@ examples=$(dirname "$0")/../examples
 grep -q "90 fatias" wedding/template.svg
 grep -q "90 fatias" wedding/card.svg
 
+# README.md shows this order, and what it prints.
+"$PROGRAM" "$examples/five.json" five --paper a4 > summary.txt
+cmp summary.txt - <<'SUMMARY'
+20 servings, within 0.0% of each other (tolerance 10%)
+  tier 1: 20 servings of about 172 ml
+3 sheets of A4: 2 for the template and 1 for the card
+SUMMARY
+
 # The search runs on all cores, and still the same order gives the same guide.
 "$PROGRAM" "$examples/wedding.json" again > /dev/null
 cmp wedding/template.svg again/template.svg

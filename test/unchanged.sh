@@ -1,6 +1,6 @@
 #!/bin/sh
-# An order that asks for no wedges gets, byte for byte, the guide that it got before there were any.
-# These checksums are from that program. Renew them only for a change that's meant to alter a guide.
+# These examples' summaries and files stay the same, byte for byte. Renew the checksums only for a
+# change that's meant to alter a guide.
 set -eu
 examples=$(dirname "$0")/../examples
 
