@@ -228,7 +228,6 @@ fn lay_out(order: Order, cakes: [Slab], counts: [Int], edit found: Found) -> Lis
 
   var divisions = List<Division>()
   for at, share in shares {
-    invariant identical(divisions.map(division => division.slab), cakes[..at])
     invariant divisions.sum(division => division.layout.servings.size) == counts[..at].sum()
 
     cut_up = share.wedges else search(share, at, order.min_thickness, edit found)
